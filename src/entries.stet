@@ -1,0 +1,16 @@
+// What an index holds. FORMAT.md says how paths are spelled.
+
+pub type Amount = Int where it >= 0
+
+// All that's beneath a folder, at any depth.
+pub data Totals { bytes: Amount = 0, files: Amount = 0, folders: Amount = 0 }
+
+// A file's time is in whole seconds since 1970.
+pub type Details = file(size: Amount, modified: Int) | folder(Totals)
+
+pub data Entry { path: List<u8>, details: Details }
+
+// About how many entries a block has.
+pub type Stride = Int where 1 <= it <= 65_535
+
+pub const default_stride: Stride = 64

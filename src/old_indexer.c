@@ -1,0 +1,38 @@
+// The C side of old_indexer.stet. It only converts values: the indexer itself is in legacy/.
+// files: legacy
+// cc: -Ilegacy legacy/common.c legacy/build.c
+#include "stet.h"
+#include <stdlib.h>
+#include "folder_index.h"
+
+// A message may name a file, or be cut short, so it needn't be UTF-8 as Stet's has to be.
+static StetOutcome fail_with_message(fi_error *error) {
+  for (char *c = error->message; *c; c++) {
+    if ((unsigned char)*c >= 0x80) *c = '?';
+  }
+  return stet_fail("%s", error->message);
+}
+
+static StetOutcome finish_build(int status, fi_buffer built, fi_error *error, StetOutcome ok(Bytes result)) {
+  StetOutcome outcome = status < 0 ? fail_with_message(error) : ok(stet_bytes(built.data, built.size));
+  free(built.data);
+  return outcome;
+}
+
+static StetOutcome old_indexer_build_from(EntryList entries, int64_t stride, StetOutcome ok(Bytes result)) {
+  fi_entry *converted = stet_allocate((entries.size + 1) * sizeof *converted);
+  for (size_t i = 0; i < entries.size; i++) {
+    Entry entry = entries.data[i];
+    converted[i].path = entry.path.data;
+    converted[i].path_size = entry.path.size;
+    if (entry.details.kind == Details_file) {
+      converted[i].bytes = entry.details.file.size;
+      converted[i].modified = entry.details.file.modified;
+    }
+  }
+
+  fi_buffer built = {0};
+  fi_error error;
+  int status = fi_build_from(converted, entries.size, (uint32_t)stride, &built, &error);
+  return finish_build(status, built, &error, ok);
+}

@@ -1,0 +1,8 @@
+// The older C indexer, in legacy/. old_indexer.c answers the port.
+import glue
+import ./entries { Entry, Stride }
+
+pub port OldIndexer {
+  // Builds an index of these entries, which may be in any order. It works out the totals itself.
+  build_from(entries: [Entry], stride: Stride) readonly -> List<u8> fails glue.LibraryError
+}

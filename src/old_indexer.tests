@@ -1,0 +1,29 @@
+import codec
+import ./samples { file, folder }
+
+// These bytes were worked out from FORMAT.md, without the C code.
+test "the builder writes the documented format" {
+  built =
+    OldIndexer.build_from([file("/c", 1, 5), file("/a/b", 300, -1), folder("/"), folder("/a/")], 64)
+  expect codec.hex(built)
+    == [
+      "464f4c44494458314000000001000000000000003e0000000000000011998c50444e5609",
+      "00012fad020201",    // / has 301 bytes, 2 files and 1 folder.
+      "0102612fac020100",  // /a/
+      "030162ac0201",      // /a/b
+      "010163010a",        // /c
+      "241a04347848b9012f",
+    ].join("")
+}
+
+test "with a stride of 1, every entry starts a block" {
+  expect OldIndexer.build_from(samples.small_tree(), 1).le64(12) == 7
+}
+
+test "the builder refuses totals that don't fit, and a tree with no top" {
+  huge = [folder("/"), file("/a", Int.max_value()), file("/b", 1)]
+  expect OldIndexer.build_from(huge[..2], 64) succeeds
+  expect OldIndexer.build_from(huge, 64) fails glue.LibraryError { .. }
+  expect OldIndexer.build_from(huge[1..2], 64) fails glue.LibraryError { .. }
+  expect OldIndexer.build_from([], 64) fails glue.LibraryError { .. }
+}

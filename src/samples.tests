@@ -1,0 +1,23 @@
+// Entries for the tests of several modules.
+import ./entries { Amount, Entry, Totals }
+
+pub fn file(path: Str, size: Amount, modified: Int = 0) -> Entry {
+  Entry { path: copy path.bytes, details: :file(size, modified) }
+}
+
+pub fn folder(path: Str, bytes: Amount = 0, files: Amount = 0, folders: Amount = 0) -> Entry {
+  Entry { path: copy path.bytes, details: :folder(Totals { bytes, files, folders }) }
+}
+
+// In the order of an index, and with the right totals.
+pub fn small_tree() -> List<Entry> {
+  [
+    folder("/", 321, 4, 2),
+    file("/a.txt", 1, -1),
+    folder("/a/", 300, 2, 1),
+    file("/a/b.txt", 100, 1_700_000_000),
+    folder("/a/c/", 200, 1, 0),
+    file("/a/c/d.txt", 200, 5),
+    file("/a0.txt", 20, 6),
+  ]
+}
