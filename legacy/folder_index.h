@@ -34,6 +34,9 @@ typedef struct {
    The caller frees out->data, even after a failure. */
 int fi_build_from(fi_entry *entries, size_t count, uint32_t stride, fi_buffer *out, fi_error *error);
 
+/* The same for all the regular files and folders beneath `folder`. It follows no link there. */
+int fi_build(const char *folder, uint32_t stride, fi_buffer *out, fi_error *error);
+
 int fi_is_folder(const fi_entry *entry);
 
 /* Helpers that the library's files share. */

@@ -1,6 +1,6 @@
 // The C side of old_indexer.stet. It only converts values: the indexer itself is in legacy/.
 // files: legacy
-// cc: -Ilegacy legacy/common.c legacy/build.c
+// cc: -Ilegacy legacy/common.c legacy/build.c legacy/walk.c
 #include "stet.h"
 #include <stdlib.h>
 #include "folder_index.h"
@@ -17,6 +17,13 @@ static StetOutcome finish_build(int status, fi_buffer built, fi_error *error, St
   StetOutcome outcome = status < 0 ? fail_with_message(error) : ok(stet_bytes(built.data, built.size));
   free(built.data);
   return outcome;
+}
+
+static StetOutcome old_indexer_build(Text folder, int64_t stride, StetOutcome ok(Bytes result)) {
+  fi_buffer built = {0};
+  fi_error error;
+  int status = fi_build(folder.data, (uint32_t)stride, &built, &error);
+  return finish_build(status, built, &error, ok);
 }
 
 static StetOutcome old_indexer_build_from(EntryList entries, int64_t stride, StetOutcome ok(Bytes result)) {

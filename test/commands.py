@@ -1,0 +1,20 @@
+#!/usr/bin/env python3
+"""Tries each command of the built program on a real folder."""
+import os
+
+from helpers import make_file, read, rebuilt, run
+
+make_file("docs/a/b", 300, modified=-1)
+make_file("docs/c", 1, modified=5)
+make_file("outside/secret", 7)
+os.symlink("../outside", "docs/link")
+os.symlink("c", "docs/shortcut")
+os.mkfifo("docs/pipe")
+
+# The old builder lists the files and folders, and leaves out the links and the pipe.
+run("rebuild", "docs", "-i", "index")
+assert read("index")[36:62].hex() == "00012fad020201" "0102612fac020100" "030162ac0201" "010163010a"
+os.symlink("docs", "linked-docs")
+assert rebuilt("linked-docs") == read("index")
+assert "No such file" in run("rebuild", "missing", "-i", "index", code=2)
+assert rebuilt("docs") == read("index")

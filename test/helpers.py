@@ -1,0 +1,28 @@
+"""What the scripts share. Each runs in an empty folder, with the built program in $PROGRAM."""
+import os
+import subprocess
+
+
+def run(*arguments, input=b"", code=0):
+    """Runs the program, checks its exit code, and returns all that it printed."""
+    done = subprocess.run([os.environ["PROGRAM"], *arguments], input=input, capture_output=True)
+    assert done.returncode == code, done
+    return (done.stdout + done.stderr).decode()
+
+
+def make_file(path, size, modified=1_700_000_000):
+    os.makedirs(os.path.dirname(path), exist_ok=True)
+    with open(path, "wb") as file:
+        file.truncate(size)
+    os.utime(path, (modified, modified))
+
+
+def read(path):
+    with open(path, "rb") as file:
+        return file.read()
+
+
+def rebuilt(folder, *options):
+    """Returns the old builder's index of the folder."""
+    run("rebuild", folder, "-i", "rebuilt", *options)
+    return read("rebuilt")
