@@ -37,6 +37,15 @@ int fi_build_from(fi_entry *entries, size_t count, uint32_t stride, fi_buffer *o
 /* The same for all the regular files and folders beneath `folder`. It follows no link there. */
 int fi_build(const char *folder, uint32_t stride, fi_buffer *out, fi_error *error);
 
+/* An index that's open for lookups, on one thread at a time. Its bytes have to outlive it. */
+typedef struct fi_index fi_index;
+
+int fi_open(const uint8_t *data, size_t size, fi_index **opened, fi_error *error);
+void fi_close(fi_index *index);
+
+/* Returns 1 if the index has exactly this path, or else 0. found->path lasts until the next call. */
+int fi_lookup(fi_index *index, const uint8_t *path, size_t size, fi_entry *found, fi_error *error);
+
 int fi_is_folder(const fi_entry *entry);
 
 /* Helpers that the library's files share. */

@@ -1,6 +1,6 @@
 // The C side of old_indexer.stet. It only converts values: the indexer itself is in legacy/.
 // files: legacy
-// cc: -Ilegacy legacy/common.c legacy/build.c legacy/walk.c
+// cc: -Ilegacy legacy/common.c legacy/build.c legacy/walk.c legacy/lookup.c
 #include "stet.h"
 #include <stdlib.h>
 #include "folder_index.h"
@@ -42,4 +42,26 @@ static StetOutcome old_indexer_build_from(EntryList entries, int64_t stride, Ste
   fi_error error;
   int status = fi_build_from(converted, entries.size, (uint32_t)stride, &built, &error);
   return finish_build(status, built, &error, ok);
+}
+
+static Details details_of(fi_entry entry) {
+  if (fi_is_folder(&entry)) return (Details){Details_folder, .folder = {entry.bytes, entry.files, entry.folders}};
+  return (Details){Details_file, .file = {entry.bytes, entry.modified}};
+}
+
+static StetOutcome old_indexer_look_up(Bytes index, BytesList paths, StetOutcome ok(DetailsOrNoneList result)) {
+  fi_index *opened;
+  fi_error error;
+  if (fi_open(index.data, index.size, &opened, &error) < 0) return fail_with_message(&error);
+
+  DetailsOrNoneList answers = {0};
+  int status = 0;
+  for (size_t i = 0; i < paths.size && status >= 0; i++) {
+    fi_entry found = {0};
+    status = fi_lookup(opened, paths.data[i].data, paths.data[i].size, &found, &error);
+    stet_push(&answers, (DetailsOrNone){status == 1, details_of(found)});
+  }
+
+  fi_close(opened);
+  return status < 0 ? fail_with_message(&error) : ok(answers);
 }

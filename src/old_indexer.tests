@@ -27,3 +27,25 @@ test "the builder refuses totals that don't fit, and a tree with no top" {
   expect OldIndexer.build_from(huge[1..2], 64) fails glue.LibraryError { .. }
   expect OldIndexer.build_from([], 64) fails glue.LibraryError { .. }
 }
+
+test "lookups find every entry, in either order, and nothing else" {
+  tree = if each(true, false) { samples.small_tree() } else { samples.small_tree().reversed() }
+  index = OldIndexer.build_from(tree, each(1, 2, 3, 64))
+  answers = OldIndexer.look_up(index, tree.map(entry => copy entry.path))
+  for at, entry in tree { expect answers[at] == entry.details }
+
+  absent = ["", "/a", "/a.txt/", "/a/c/d", "/z", "0"].map(path => copy path.bytes)
+  expect OldIndexer.look_up(index, absent).all(answer => answer is none)
+}
+
+test "lookups notice damage to any byte, and a cut at any point" {
+  tree = samples.small_tree()
+  wanted = tree.map(entry => copy entry.path)
+  index = OldIndexer.build_from(tree, 2)
+  for at in 0..index.size {
+    var damaged = copy index
+    damaged[at] ^= 0x10
+    expect OldIndexer.look_up(damaged, wanted) fails glue.LibraryError { .. }
+    expect OldIndexer.look_up(index[..at], wanted) fails glue.LibraryError { .. }
+  }
+}

@@ -1,0 +1,28 @@
+// Paths as an index spells them: "/" for the top, "/a/" for a folder and "/a/b" for a file.
+//
+// A *place* is a path without a folder's last slash, for when we don't know what's there, if
+// anything. The top's place is empty.
+import printf
+import system
+
+// Reads a path that someone gave relative to the folder, such as a/b, ./a/b/ or just a dot. Returns
+// none if it could name something outside the folder.
+pub fn parse_place(relative: [u8]) -> List<u8>? {
+  if relative.is_empty() or relative.starts_with("/") or relative.has(0) { return none }
+  var place = List<u8>()
+  for name in relative.split('/') {
+    if name == "..".bytes { return none }
+    if name.is_empty() or name == ".".bytes { continue }
+    place.push('/')
+    place.extend(name)
+  }
+
+  place
+}
+
+pub fn folder_at(place: [u8]) -> List<u8> { concat([place, "/"]) }
+
+// For people to read: relative to the folder, and with nothing that could upset a terminal.
+pub fn shown(path: [u8]) -> Text {
+  printf.replace_control_chars(system.decode_file_name(concat([".", path])))
+}
