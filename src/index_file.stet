@@ -1,7 +1,6 @@
 // The one place where anything is written to the disk.
 import io
-
-pub const magic = "FOLDIDX1"
+import ./index { magic }
 
 pub table Refusal | message: Str {
   inside_folder   | "the index can't be inside the folder that it describes"

@@ -26,3 +26,17 @@ pub fn folder_at(place: [u8]) -> List<u8> { concat([place, "/"]) }
 pub fn shown(path: [u8]) -> Text {
   printf.replace_control_chars(system.decode_file_name(concat([".", path])))
 }
+
+// All the paths from `from` on that come before `to`.
+pub data Span { from: List<u8>, to: List<u8> }
+
+pub fn Span.has(self, path: [u8]) -> Bool { @from[..] <= path < @to[..] }
+
+// The folder at this place, and all that's beneath it. '0' is the byte after '/'.
+pub fn folder_span(place: [u8]) -> Span {
+  Span { from: folder_at(place), to: concat([place, "0"]) }
+}
+
+pub fn everything() -> Span { folder_span("") }
+
+pub fn is_folder(path: [u8]) -> Bool { path.ends_with("/") }

@@ -1,4 +1,5 @@
 // Entries for the tests of several modules.
+import crc
 import ./entries { Amount, Entry, Totals }
 
 pub fn file(path: Str, size: Amount, modified: Int = 0) -> Entry {
@@ -20,4 +21,11 @@ pub fn small_tree() -> List<Entry> {
     file("/a/c/d.txt", 200, 5),
     file("/a0.txt", 20, 6),
   ]
+}
+
+// Makes the checksums of an index's table and header fit whatever those now hold.
+pub fn reseal(edit index: List<u8>) {
+  table_offset = min(index.load_le64(20), u64(index.size))
+  index.store_le32(28, crc.crc32(0, index[Int(table_offset)..]))
+  index.store_le32(32, crc.crc32(0, index[..32]))
 }

@@ -1,0 +1,87 @@
+// Reads the header and the table of an index. FORMAT.md describes them.
+must not panic
+
+import crc
+import cursor { Cursor }
+import ./block { Block, Malformed, Row }
+import ./entries { Stride }
+import ./paths { Span }
+
+pub const magic = "FOLDIDX1"
+pub const header_size = 36
+
+// All that's kept of a damaged block is which paths it held.
+pub type Slot = intact(Block) | damaged(Span)
+
+pub fn Slot.span(self) -> read Span {
+  match self {
+    :intact(block) => block.row.span
+    :damaged(span) => span
+  }
+}
+
+// The slots are in order, and every path is in the span of just one.
+pub type Index { pub readonly stride: Stride, pub readonly slots: List<Slot> }
+
+// An index of which nothing is known, so that refreshing it reads the whole folder.
+pub fn Index.blank(stride: Stride) -> Index {
+  Index { stride, slots: [:damaged(paths.everything())] }
+}
+
+// If the header or the table is damaged, no block can be found, so the result is blank.
+pub fn Index.read(file: [u8]) -> Index {
+  header = read_header(file) catch _ { return Index.blank(entries.default_stride) }
+  rows = read_table(file, header) catch _ { return Index.blank(header.stride) }
+  var slots = List<Slot>()
+  for row in rows {
+    slots.push(
+      if Block.checked(file, row) is some(block) { :intact(block) } else { :damaged(row.span) }
+    )
+  }
+
+  Index { stride: header.stride, slots }
+}
+
+data Header { stride: Stride, block_count: u64, table_offset: Size, table_checksum: u32 }
+
+fn read_header(file: [u8]) -> Header {
+  var input = cursor.new(file)
+  if input.bytes(magic.size) != magic.bytes { fail Malformed {} }
+  header = Header {
+    stride: Stride.of(input.le32()) else fail Malformed {},
+    block_count: input.le64(),
+    table_offset: Size.of(input.le64()) else fail Malformed {},
+    table_checksum: input.le32(),
+  }
+
+  if input.le32() != crc.crc32(0, file.first_items(header_size - 4)) { fail Malformed {} }
+  header
+}
+
+fn read_table(file: [u8], header: Header) -> List<Row> {
+  bytes = file.slice(header.table_offset, file.size) else fail Malformed {}
+  if crc.crc32(0, bytes) != header.table_checksum { fail Malformed {} }
+
+  var input = cursor.new(bytes), rows = List<Row>()
+  while not input.is_at_end() {
+    row = read_row(edit input)
+    if not rows.is_empty() { rows[rows.size - 1].span.to = row.span.from }
+    rows.push(row)
+  }
+
+  first = rows.first() else fail Malformed {}
+  if first.span.from != "/".bytes or u64(rows.size) != header.block_count { fail Malformed {} }
+  if rows.any(row => row.span.from >= row.span.to) { fail Malformed {} }
+  rows
+}
+
+// Its span runs to the end, until another row follows.
+fn read_row(edit input: Cursor) -> Row {
+  Row {
+    offset: input.varint_size(),
+    size: input.varint_size(),
+    entry_count: input.varint_size(),
+    checksum: input.le32(),
+    span: Span { ..paths.everything(), from: input.length_prefixed() },
+  }
+}
