@@ -29,3 +29,40 @@ pub fn reseal(edit index: List<u8>) {
   index.store_le32(28, crc.crc32(0, index[Int(table_offset)..]))
   index.store_le32(32, crc.crc32(0, index[..32]))
 }
+
+// There are few names, so that generated paths often meet. Several sort just beside "a/".
+pub table Name | text: Str {
+  a            | "a"
+  before_slash | "a.b"
+  after_slash  | "a0"
+  b            | "b"
+  accented     | "é"
+}
+
+pub type Names = List<Name> where 1 <= it.size <= 4
+pub type SmallStride = Int where 1 <= it <= 4
+
+pub fn joined(names: [Name]) -> Text { names.map(name => name.text).join("/") }
+
+// A file, with the folders above it.
+pub data Leaf { names: Names, size: u32, modified: Int }
+
+// The totals are added up in the slow and obvious way.
+pub fn tree_of(leaves: [Leaf]) -> List<Entry> {
+  var files = Map<Text, Leaf>(), folders = Set.of<Text>(["/"])
+  for leaf in leaves {
+    files["/{joined(leaf.names)}"] = leaf
+    for depth in 1..leaf.names.size { _ = folders.add("/{joined(leaf.names[..depth])}/") }
+  }
+
+  var tree = files.map((path, leaf) => file(path, Int(leaf.size), leaf.modified))
+  for path in folders {
+    sizes =
+      files.keys().filter(other => other.starts_with(path)).map(other => Int(files[other].size))
+    tree.push(
+      folder(path, sizes.sum(), sizes.size, folders.count(other => other.starts_with(path)) - 1)
+    )
+  }
+
+  tree.sorted_by(entry => entry.path[..])
+}
