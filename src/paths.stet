@@ -40,3 +40,15 @@ pub fn folder_span(place: [u8]) -> Span {
 pub fn everything() -> Span { folder_span("") }
 
 pub fn is_folder(path: [u8]) -> Bool { path.ends_with("/") }
+
+// The folder that holds this file or folder. The top's is empty.
+pub fn parent(path: [u8]) -> [u8] {
+  if path.is_empty() { return path }
+  folder_part(path[..path.size - 1])
+}
+
+// All up to the last slash.
+pub fn folder_part(path: [u8]) -> [u8] {
+  slash = path.find_last('/') else return path[..0]
+  path[..=slash]
+}

@@ -15,3 +15,12 @@ test place_of {
 
 expect shown("/a/") == "./a/"
 expect shown(concat(["/a\n", [0xff]])) == "./a\u{fffd}\u{fffd}"
+
+fn parent_of(path: Str) -> Text { parent(path).utf8_lossy() }
+
+test parent_of {
+  "/a/b"  => "/a/"
+  "/a/b/" => "/a/"
+  "/a"    => "/"
+  "/"     => ""
+}
