@@ -76,7 +76,7 @@ pub fn Writer.finish(take self) -> List<u8> {
   take @file
 }
 
-fn Writer.close_block(edit self) {
+pub fn Writer.close_block(edit self) {
   open = @open.take() else return
   @add_row(open.offset, open.entry_count, crc.crc32(0, @file[open.offset..]), open.first_path)
 }

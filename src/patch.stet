@@ -1,0 +1,147 @@
+// Makes the new index from the last one and from what was read from the folder. It works out which
+// blocks have to be opened, redoes the totals in those, and copies every block that's still right.
+import ./block { Block }
+import ./entries { Entry }
+import ./index { Index, Slot }
+import ./paths { Span }
+import ./spans { Spans }
+import ./totals
+import ./writer { Writer }
+
+pub data Patched {
+  file: List<u8>,
+  entries: List<Entry>,  // what the opened blocks now hold, in order
+  removed: List<List<u8>>,
+  work: Work,
+}
+
+pub data Work {
+  reused_blocks: Size = 0,
+  moved_blocks: Size = 0,  // those of the reused ones that have a new offset
+  written_blocks: Size = 0,
+  redone_totals: Size = 0,
+}
+
+// The result would have an entry but not the folder that holds it.
+pub data Orphan {}
+
+// An opened slot had the entries in `was`, and its new ones are at start..end in one long list.
+type Part = closed(read Block) | opened(slot: read Slot, was: List<Entry>, start: Size, end: Size)
+
+type Piece = unchanged(read Block) | changed([Entry])
+
+// `stale` has every path that `last` may be wrong about, including those of its damaged blocks.
+// `found` is all that the folder has at those paths, in order.
+pub fn apply(last: Index, stale: Spans, found: [Entry]) -> Patched {
+  var parts = List<Part>(), entries = List<Entry>(), removed = List<List<u8>>()
+  for slot in last.slots {
+    if slot is :intact(block) and not has_to_open(block.row.span, stale) {
+      parts.push(:closed(block))
+      continue
+    }
+
+    was = if slot is :intact(block) { block.entries() } else { List<Entry>() }
+    start = entries.size
+    merge(was, within(found, slot.span()), stale, edit entries, edit removed)
+    parts.push(:opened(slot, was, start, entries.size))
+  }
+
+  if has_orphan(entries, stale) { fail Orphan {} }
+  totals.redo(edit entries, stale)
+
+  var work = Work { redone_totals: entries.count(entry => totals.is_stale_folder(entry, stale)) }
+  file = write(Writer.new(last.stride), pieces_of(parts, entries), edit work)
+  Patched { file, entries, removed, work }
+}
+
+// A block can stay closed if it lies wholly beneath a folder in which nothing is stale. Then none
+// of its entries or totals has changed, and that folder's totals stand for them higher up.
+fn has_to_open(span: Span, stale: Spans) -> Bool {
+  stale.touches(paths.folder_part(paths.parent(span.from).common_prefix(span.to)))
+}
+
+fn within(sorted: [Entry], span: Span) -> [Entry] {
+  rest = sorted[sorted.partition_point(entry => entry.path < span.from)..]
+  rest[..rest.partition_point(entry => entry.path < span.to)]
+}
+
+// Adds what was found to `entries`, along with the old entries that aren't stale, in order.
+fn merge(
+  was: [Entry],
+  found: [Entry],
+  stale: Spans,
+  edit entries: List<Entry>,
+  edit removed: List<List<u8>>,
+) {
+  var next = 0
+  for entry in was {
+    while next < found.size and found[next].path < entry.path {
+      entries.push(found[next])
+      next += 1
+    }
+
+    if not stale.has(entry.path) {
+      entries.push(entry)
+    } else if next == found.size or found[next].path != entry.path {
+      removed.push(entry.path)
+    }
+  }
+
+  entries.extend(found[next..])
+}
+
+// Only a stale folder can have gone, and any other may be in a closed block.
+fn has_orphan(entries: [Entry], stale: Spans) -> Bool {
+  var folders = Set.of<List<u8>>([paths.parent("/")])
+  for entry in entries {
+    parent = paths.parent(entry.path)
+    if not folders.has(parent) and stale.touches(parent) { return true }
+    if entry.details is :folder(_) { _ = folders.add(entry.path) }
+  }
+
+  false
+}
+
+// No piece is empty.
+fn pieces_of(parts: [Part], entries: [Entry]) -> List<Piece> {
+  var pieces = List<Piece>()
+  for part in parts {
+    match part {
+      :closed(block) => pieces.push(:unchanged(block))
+      :opened(slot, was, start, end) => if slot is :intact(block)
+          and entries[start..end] == was[..] {
+        pieces.push(:unchanged(block))
+      } else if start < end {
+        pieces.push(:changed(entries[start..end]))
+      }
+    }
+  }
+
+  pieces
+}
+
+fn Piece.first_path(self) -> [u8] {
+  match self {
+    :unchanged(block) => block.row.span.from
+    :changed(entries) => entries[0].path
+  }
+}
+
+fn write(take writer: Writer, pieces: [Piece], edit work: Work) -> List<u8> {
+  for at, piece in pieces {
+    match piece {
+      :changed(entries) => for entry in entries { writer.add(entry) }
+      :unchanged(block) => if writer.reuse(block, pieces.get(at + 1)?.first_path())
+          is some(offset) {
+        work.reused_blocks += 1
+        if offset != block.row.offset { work.moved_blocks += 1 }
+      } else {
+        for entry in block.entries() { writer.add(entry) }
+      }
+    }
+  }
+
+  writer.close_block()
+  work.written_blocks = writer.block_count - work.reused_blocks
+  writer.finish()
+}
