@@ -42,6 +42,24 @@ pub fn Index.read(file: [u8]) -> Index {
   Index { stride: header.stride, slots }
 }
 
+// It's also true if the index had just one block, and that's damaged.
+pub fn Index.is_blank(self) -> Bool { @slots is [:damaged(_)] }
+
+pub fn Index.damaged_spans(self) -> List<Span> {
+  var spans = List<Span>()
+  for slot in @slots {
+    if slot is :damaged(span) { spans.push(span) }
+  }
+
+  spans
+}
+
+// It's false for a path that only a damaged block could tell of.
+pub fn Index.has(self, path: [u8]) -> Bool {
+  slot = @slots.get(@slots.partition_point(slot => slot.span().to[..] <= path)) else return false
+  slot is :intact(block) and block.entries().any(entry => entry.path[..] == path)
+}
+
 data Header { stride: Stride, block_count: u64, table_offset: Size, table_checksum: u32 }
 
 fn read_header(file: [u8]) -> Header {

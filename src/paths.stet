@@ -52,3 +52,18 @@ pub fn folder_part(path: [u8]) -> [u8] {
   slash = path.find_last('/') else return path[..0]
   path[..=slash]
 }
+
+// The file or the folder at this place, and all that's beneath it.
+pub fn spans_at(place: [u8]) -> List<Span> {
+  [Span { from: place, to: concat([place, "\0"]) }, folder_span(place)]
+}
+
+// From the highest down, without the top itself.
+pub fn places_above(place: [u8]) -> List<[u8]> {
+  var above = List<[u8]>()
+  for at in 1..place.size {
+    if place[at] == '/' { above.push(place[..at]) }
+  }
+
+  above
+}

@@ -1,0 +1,196 @@
+import file_details
+import system { FakeDisk, FileTime }
+import ./old_indexer { OldIndexer }
+import ./samples { Leaf, Names, SmallStride }
+
+with Fs, Disk, FileInfo, FileControl = FakeDisk.new()
+
+type Step =
+  | write(Names, size: u8, modified: u8)
+  | make_folder(Names)
+  | remove(Names)
+  | link(Names)
+  | move(Names, Names)
+
+type Steps = List<Step> where it.size <= 12
+
+fn on_disk(names: [samples.Name]) -> Path { system.any_path("docs/{samples.joined(names)}") }
+
+// Removes what's at this path, and makes sure that all above it are folders.
+fn make_room(names: [samples.Name]) {
+  for depth in 1..names.size {
+    if io.stat_no_follow(on_disk(names[..depth]))?.kind != :folder {
+      io.remove(on_disk(names[..depth]), durable: false)
+      io.make_folders(on_disk(names[..depth]), durable: false)
+    }
+  }
+
+  io.remove_tree(on_disk(names), durable: false)
+}
+
+// Returns a change list, which doesn't name the folders that were made along the way.
+fn take_steps(steps: [Step]) -> List<List<u8>> {
+  io.make_folders("docs")
+  var changed = List<Names>()
+  for step in steps {
+    match step {
+      :write(names, size, modified) => {
+        make_room(names)
+        io.save(on_disk(names), List.filled(size, u8(0)), durable: false)
+        time = FileTime.from_seconds(modified)
+        file_details.set_times(on_disk(names), time, time)
+        changed.push(names)
+      }
+      :make_folder(names) => {
+        make_room(names)
+        io.make_folders(on_disk(names), durable: false)
+        changed.push(names)
+      }
+      :remove(names) => {
+        make_room(names)
+        changed.push(names)
+      }
+      :link(names) => {
+        make_room(names)
+        file_details.make_symlink(".", on_disk(names))
+        changed.push(names)
+      }
+      :move(from, to) => if all_entries()
+          .any(entry => entry.path == "/{samples.joined(from)}/".bytes) {
+        io.rename(on_disk(from), "moving", durable: false)
+        make_room(to)
+        io.rename("moving", on_disk(to), durable: false)
+        changed += [copy from, copy to]
+      }
+    }
+  }
+
+  changed.map(names => "/{samples.joined(names)}".into_bytes())
+}
+
+// This lists the disk without the scan module.
+fn all_entries() -> List<Entry> {
+  var found: List<Entry> = [samples.folder("/")]
+  for entry in io.walk("docs", _ => true) {
+    if entry.stat.kind is :folder { found.push(samples.folder("/{entry.name}/")) }
+    if entry.stat.kind is :file {
+      found.push(samples.file("/{entry.name}", entry.stat.size, entry.stat.modified.seconds))
+    }
+  }
+
+  found
+}
+
+fn rebuilt(stride: Int) -> List<u8> { OldIndexer.build_from(all_entries(), stride) }
+
+fn refreshed(last: [u8], changed: [List<u8>]) -> Refreshed {
+  refresh(io.Folder.open_to_read("docs"), Index.read(last), changed)
+}
+
+// Flips a bit at each of these positions among the blocks.
+fn damage(edit file: List<u8>, positions: [u16]) {
+  size = Int(file.load_le64(20)) - index.header_size
+  for position in positions { file[index.header_size + Int(position) % size] ^= 1 }
+}
+
+type Positions = List<u16> where it.size <= 3
+
+test "a complete list gives the old builder's bytes, whichever blocks are damaged" (
+  first: Steps,
+  then: Steps,
+  positions: Positions,
+  stride: SmallStride,
+) {
+  _ = take_steps(first)
+  var last = rebuilt(stride)
+  damage(edit last, positions)
+  changed = take_steps(then)
+  result = refreshed(last, changed)
+  expect result.patched.file == rebuilt(stride)
+  expect result.started_over == Index.read(last).is_blank()
+}
+
+test "the totals add up even if the list leaves changes out" (
+  first: Steps,
+  unlisted: Steps,
+  listed: Steps,
+  positions: Positions,
+  stride: SmallStride,
+) {
+  _ = take_steps(first)
+  var last = rebuilt(stride)
+  damage(edit last, positions)
+  _ = take_steps(unlisted)
+  file = refreshed(last, take_steps(listed)).patched.file
+
+  var held = List<Entry>()
+  for slot in Index.read(file).slots {
+    :intact(block) = slot else panic("a new index has no damage")
+    held.append(block.entries())
+  }
+
+  // The old builder adds up the totals afresh.
+  expect file == OldIndexer.build_from(held, stride)
+  expect held[1..].all(entry => held.any(other => other.path[..] == paths.parent(entry.path)))
+}
+
+fn three_files() -> List<u8> {
+  _ = take_steps([:write([:a, :a], 1, 0), :write([:a, :b], 2, 0), :write([:b, :a], 3, 0)])
+  rebuilt(1)
+}
+
+// Where the block that starts with this path has its last byte.
+fn end_of_block(file: [u8], path: Str) -> Int {
+  for slot in Index.read(file).slots {
+    if slot is :intact(block) and block.row.span.from == path.bytes {
+      return block.row.offset + block.row.size - 1
+    }
+  }
+
+  panic("every path starts a block")
+}
+
+test "a damaged block is read from the folder, and an intact one isn't" {
+  var last = three_files()
+  at = end_of_block(last, "/a/b")
+  last[at] ^= 2  // It would still decode, with another time.
+  _ = take_steps([:write([:a, :b], 20, 0)])
+  expected = rebuilt(1)
+  _ = take_steps([:write([:b, :a], 30, 0)])
+
+  result = refreshed(last, [])
+  expect result.patched.file == expected
+  expect result.damaged_blocks == 1 and result.read_count == 1
+}
+
+test "it starts over if a damaged block's folder has gone and wasn't listed" {
+  var last = three_files()
+  at = end_of_block(last, "/a/")
+  last[at] ^= 1
+  io.remove_tree("docs/a")
+  result = refreshed(last, [])
+  expect result.started_over and result.patched.file == rebuilt(1)
+}
+
+test "it starts over if the table says something untrue of a block" {
+  var last = three_files()
+  count_at = Int(last.load_le64(20)) + 2
+  last[count_at] = 2
+  samples.reseal(edit last)
+  result = refreshed(last, ["/b/a".bytes])
+  expect result.started_over and result.patched.file == rebuilt(1)
+}
+
+test "a list that names only the files of a removed folder is enough" {
+  last = three_files()
+  io.remove_tree("docs/a")
+  expect refreshed(last, ["/a/a".bytes, "/a/b".bytes]).patched.file == rebuilt(1)
+}
+
+test "listing the top reads everything once, and still reuses what's the same" {
+  last = three_files()
+  result = refreshed(last, ["/a/a".bytes, []])
+  expect result.patched.file == last
+    and result.read_count == 6
+    and result.patched.work.reused_blocks == 6
+}
