@@ -3,10 +3,13 @@ import cli
 import grants
 import io
 import system
+import ./change_list
 import ./entries { Details, Stride }
+import ./index { Index }
 import ./index_file
 import ./old_indexer { OldIndexer }
 import ./paths
+import ./refresh { Refreshed }
 
 // Keeps a document viewer's index of a folder up to date.
 data Options {
@@ -15,25 +18,73 @@ data Options {
 }
 
 type Command =
+  | refresh(folder: cli.File, changes: cli.FileOrDash, Refresh)  // update it for the listed paths
   | rebuild(folder: cli.File, Rebuild)  // write the whole index with the old builder
-  | lookup(path: cli.Setting)           // show a file or a folder, by the old lookups
+  | lookup(path: cli.Setting)  // show a file or a folder, by the old lookups
+
+data Refresh {
+  null: Bool,  // each listed path ends with a zero byte, and not a newline
+}
 
 data Rebuild {
   stride: Stride = entries.default_stride,  // put about N entries in a block
 }
 
 Options is cli.Cli { index as "-i --index FILE", command as "COMMAND" }
+Refresh is cli.Cli { null as "-z --null" }
 Rebuild is cli.Cli
 
-type Failure = bad_path(List<u8>)
+data BadPath { source: Text, given: List<u8> }
 
-Failure is Shown {
+BadPath is Shown {
   fn text(self) -> Text {
-    match self {
-      :bad_path(given) =>
-        "{system.decode_file_name(given)}: expected a path relative to the folder, with no .. in it"
-    }
+    given = system.decode_file_name(@given)
+    "{@source}: expected a path relative to the folder, with no .. in it, but got {given}"
   }
+}
+
+fn read_changes(file: Path?, separator: u8) -> List<List<u8>> {
+  var reader = io.reader_or_stdin(file)
+  list = reader.read_all()
+  change_list.parse(list, separator) catch bad {
+    fail BadPath { source: "change {bad.index + 1}", given: bad.item }
+  }
+}
+
+fn run_refresh(index_path: Path, folder: Path, changes: Path?, settings: Refresh) {
+  changed = read_changes(changes, if settings.null { 0 } else { '\n' })
+  summary = index_file.replace(index_path, folder, last => {
+    refreshed = refresh.refresh(io.Folder.open_to_read(folder), Index.read(last), changed)
+    text = summarize(refreshed)
+    (take refreshed.patched.file, text)
+  })
+
+  Console.print(summary)
+}
+
+fn summarize(refreshed: Refreshed) -> Text {
+  work = refreshed.patched.work
+  var text = if refreshed.started_over {
+    "no usable index, so the whole folder was read\n"
+  } else {
+    ""
+  }
+
+  text.add("blocks: {work.reused_blocks} reused ({work.moved_blocks} moved), ")
+  text.add("{work.written_blocks} written, {refreshed.damaged_blocks} found damaged\n")
+  text.add("entries: {refreshed.read_count} read, {refreshed.patched.removed.size} removed, ")
+  text.add("{work.redone_totals} with totals redone")
+  text
+}
+
+fn run_rebuild(index_path: Path, folder: Path, stride: Stride) {
+  summary = index_file.replace(index_path, folder, _ => {
+    file = OldIndexer.build(grants.readable(folder), stride)
+    text = "the old builder wrote {file.size} bytes"
+    (file, text)
+  })
+
+  Console.print(summary)
 }
 
 fn describe(details: Details) -> Text {
@@ -43,10 +94,10 @@ fn describe(details: Details) -> Text {
   }
 }
 
-fn look_up(index: Path, given: [u8]) -> u8 {
-  place = paths.parse_place(given) else fail Failure.bad_path(given)
+fn run_lookup(index_path: Path, given: [u8]) -> u8 {
+  place = paths.parse_place(given) else fail BadPath { source: "PATH", given }
   candidates = [copy place, paths.folder_at(place)]
-  for at, answer in OldIndexer.look_up(io.read(index), candidates) {
+  for at, answer in OldIndexer.look_up(io.read(index_path), candidates) {
     details = answer else continue
     Console.print("{paths.shown(candidates[at])} {describe(details)}")
     return 0
@@ -56,12 +107,12 @@ fn look_up(index: Path, given: [u8]) -> u8 {
 }
 
 fn run(options: Options) -> u8 {
-  index = options.index.path()
+  index_path = options.index.path()
   match options.command {
-    :lookup(path) => return look_up(index, system.raw_name_bytes(path.text()))
-    :rebuild(folder, settings) => index_file.replace(index, folder.path(), _ => {
-      OldIndexer.build(grants.readable(folder.path()), settings.stride)
-    })
+    :refresh(folder, changes, settings) =>
+      run_refresh(index_path, folder.path(), changes.path(), settings)
+    :rebuild(folder, settings) => run_rebuild(index_path, folder.path(), settings.stride)
+    :lookup(path) => return run_lookup(index_path, system.raw_name_bytes(path.text()))
   }
 
   0

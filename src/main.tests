@@ -1,6 +1,9 @@
 // These tests run the real main on a simulated machine. The old builder can't see that machine's
 // disk, so test/commands.py tries it on a real one.
-import server/scenarios { CommandResult, read_file, run_command }
+import server/scenarios {
+  CommandResult, check_all_or_nothing, check_concurrent, read_file, read_file_bytes, remove_file,
+  run_command, write_file,
+}
 
 fn with_tool(scene: fn()) {
   files = [("docs/a.txt", "one"), ("docs/b/c.txt", "three"), ("letter", "Dear Ann")]
@@ -18,5 +21,65 @@ test "the index never replaces a document, or goes in the folder" with scenarios
     expect read_file("letter") == "Dear Ann"
     expect run_command("rebuild docs -i docs/b/index")
       == refusal("the index can't be inside the folder that it describes")
+  })
+}
+
+fn refresh_command(changes: Str) -> Text { "refresh docs {changes} -i index" }
+
+// Makes an index, and then changes two files, each of which has a change list of its own.
+fn index_and_edit() {
+  expect run_command(refresh_command("-")).exit_code == 0
+  write_file("docs/a.txt", "eleven")
+  remove_file("docs/b/c.txt")
+  write_file("first", "a.txt\n")
+  write_file("second", "b/c.txt\n")
+}
+
+test "the first refresh reads everything, and a later one just what's listed" with scenarios {
+  with_tool(() => {
+    expect run_command(refresh_command("-")).stdout == """
+      no usable index, so the whole folder was read
+      blocks: 0 reused (0 moved), 1 written, 0 found damaged
+      entries: 4 read, 0 removed, 2 with totals redone
+
+      """
+    write_file("docs/new.txt", "seven")
+    remove_file("docs/a.txt")
+    expect run_command(refresh_command("- -z"), input: "new.txt\0a.txt\0").stdout == """
+      blocks: 0 reused (0 moved), 1 written, 0 found damaged
+      entries: 1 read, 1 removed, 1 with totals redone
+
+      """
+    expect run_command("lookup . -i index").stdout == "./ bytes=10 files=2 folders=1\n"
+  })
+}
+
+test "a bad list or a missing folder leaves the index alone" with scenarios {
+  with_tool(() => {
+    index_and_edit()
+    before = read_file_bytes("index")
+    expect run_command(refresh_command("-"), input: "a.txt\n../letter\n") == refusal(
+      "change 2: expected a path relative to the folder, with no .. in it, but got ../letter"
+    )
+    expect run_command(refresh_command("missing")) == refusal(`"missing": no such file or folder`)
+    expect run_command("refresh missing first -i index")
+      == refusal(`"missing": no such file or folder`)
+    expect read_file_bytes("index") == before
+  })
+}
+
+test "two refreshes at once keep each other's changes" with scenarios {
+  with_tool(() => {
+    index_and_edit()
+    check_concurrent(refresh_command("first"), refresh_command("second"), reads: [
+      "lookup . -i index",
+    ])
+  })
+}
+
+test "whatever fails, the index is the last one or the new one" with scenarios {
+  with_tool(() => {
+    index_and_edit()
+    check_all_or_nothing(refresh_command("first"), reads: ["lookup . -i index"])
   })
 }
