@@ -10,6 +10,7 @@ import ./index_file
 import ./old_indexer { OldIndexer }
 import ./paths
 import ./refresh { Refreshed }
+import ./verify
 
 // Keeps a document viewer's index of a folder up to date.
 data Options {
@@ -23,7 +24,8 @@ type Command =
   | lookup(path: cli.Setting)  // show a file or a folder, by the old lookups
 
 data Refresh {
-  null: Bool,  // each listed path ends with a zero byte, and not a newline
+  null: Bool,      // each listed path ends with a zero byte, and not a newline
+  no_check: Bool,  // don't check the result against a full rebuild and the old lookups
 }
 
 data Rebuild {
@@ -53,13 +55,36 @@ fn read_changes(file: Path?, separator: u8) -> List<List<u8>> {
 
 fn run_refresh(index_path: Path, folder: Path, changes: Path?, settings: Refresh) {
   changed = read_changes(changes, if settings.null { 0 } else { '\n' })
-  summary = index_file.replace(index_path, folder, last => {
-    refreshed = refresh.refresh(io.Folder.open_to_read(folder), Index.read(last), changed)
-    text = summarize(refreshed)
-    (take refreshed.patched.file, text)
-  })
-
+  summary =
+    index_file.replace(index_path, folder, last => next_index(folder, last, changed, settings))
   Console.print(summary)
+}
+
+// Returns the index to save, and a summary.
+fn next_index(
+  folder: Path,
+  last_file: [u8],
+  changed: [List<u8>],
+  settings: Refresh,
+) -> (List<u8>, Text) {
+  claim if succeeds and not settings.no_check {
+    last OldIndexer.build returned rebuilt and rebuilt == result.0
+  }
+
+  claim if succeeds and not settings.no_check {
+    last verify.through_lookups(checked) returned _ and checked.file == result.0
+  }
+
+  last = Index.read(last_file)
+  refreshed = refresh.refresh(io.Folder.open_to_read(folder), last, changed)
+  var summary = summarize(refreshed)
+  if not settings.no_check {
+    verify.against_rebuild(refreshed.patched.file, folder, last.stride)
+    verify.through_lookups(refreshed.patched)
+    summary.add("\nchecked against a full rebuild and the old lookups")
+  }
+
+  (take refreshed.patched.file, summary)
 }
 
 fn summarize(refreshed: Refreshed) -> Text {
@@ -124,5 +149,11 @@ fn report(exit_code: u8, message: Str) -> u8 {
 
 fn main() -> u8 {
   options = cli.read<Options>("refresher") catch e { return cli.report(e) }
-  run(options) catch e { report(2, "{e}") }
+  run(options) catch e {
+    if e is verify.Mismatch(_) {
+      report(1, "{e}. The index wasn't changed")
+    } else {
+      report(2, "{e}")
+    }
+  }
 }

@@ -1,5 +1,5 @@
 // These tests run the real main on a simulated machine. The old builder can't see that machine's
-// disk, so test/commands.py tries it on a real one.
+// disk, so test/commands.py tries it, and the check that needs it, on a real one.
 import server/scenarios {
   CommandResult, check_all_or_nothing, check_concurrent, read_file, read_file_bytes, remove_file,
   run_command, write_file,
@@ -24,7 +24,7 @@ test "the index never replaces a document, or goes in the folder" with scenarios
   })
 }
 
-fn refresh_command(changes: Str) -> Text { "refresh docs {changes} -i index" }
+fn refresh_command(changes: Str) -> Text { "refresh docs {changes} -i index --no-check" }
 
 // Makes an index, and then changes two files, each of which has a change list of its own.
 fn index_and_edit() {

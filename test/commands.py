@@ -25,3 +25,25 @@ assert run("lookup", "./a/b", "-i", "index") == "./a/b bytes=300 modified=-1\n"
 assert run("lookup", "link", "-i", "index", code=1) == "refresher: ./link isn't in the index\n"
 assert "relative to the folder" in run("lookup", "../a", "-i", "index", code=2)
 assert "header is damaged" in run("lookup", "a", "-i", "docs/c", code=2)
+
+# A refresh is checked unless we say otherwise.
+make_file("docs/a/new", 20)
+os.remove("docs/c")
+before = read("index")
+assert run("refresh", "docs", "-", "-i", "index", input=b"a/new\n", code=1) == (
+    "refresher: a full rebuild differs at ./c, so the change list seems to be incomplete. "
+    "The index wasn't changed\n"
+)
+assert read("index") == before
+assert run("refresh", "docs", "-", "-i", "index", input=b"a/new\nc\nlink/secret\n") == (
+    "blocks: 0 reused (0 moved), 1 written, 0 found damaged\n"
+    "entries: 1 read, 1 removed, 2 with totals redone\n"
+    "checked against a full rebuild and the old lookups\n"
+)
+assert read("index") == rebuilt("docs")
+
+make_file("docs/unlisted", 1)
+assert "checked" not in run("refresh", "docs", "-", "-i", "index", "--no-check")
+run("lookup", "unlisted", "-i", "index", code=1)
+run("refresh", "linked-docs", "-", "-i", "index", input=b".")
+assert read("index") == rebuilt("docs")
