@@ -47,3 +47,15 @@ assert "checked" not in run("refresh", "docs", "-", "-i", "index", "--no-check")
 run("lookup", "unlisted", "-i", "index", code=1)
 run("refresh", "linked-docs", "-", "-i", "index", input=b".")
 assert read("index") == rebuilt("docs")
+
+# This path is longer than the system will take in one piece.
+deep = "/".join(["d" * 200] * 30)
+folder = os.open("docs", os.O_RDONLY)
+for name in deep.split("/"):
+    os.mkdir(name, dir_fd=folder)
+    folder = os.open(name, os.O_RDONLY, dir_fd=folder)
+run("refresh", "docs", "-", "-i", "index", input=deep.encode())
+os.close(os.open("last", os.O_CREAT, dir_fd=folder))
+os.mkdir("inner", dir_fd=folder)
+assert "2 read" in run("refresh", "docs", "-", "-i", "index", input=f"{deep}/last\n{deep}/inner".encode())
+assert run("lookup", deep, "-i", "index").endswith("/ bytes=0 files=1 folders=1\n")
