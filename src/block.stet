@@ -30,6 +30,17 @@ pub fn Block.checked(file: [u8], take row: Row) -> Block? {
   Block { row, bytes }
 }
 
+// No change to one byte of a block can get past the checksum.
+pub proof fn a_changed_byte_is_caught(file: [u8], row: Row, at: Int, byte: u8) {
+  require row.offset <= at < row.offset + row.size <= file.size and byte != file[at]
+  claim Block.checked(file, row) is none or Block.checked(file.with_item_at(at, byte), row) is none
+
+  stored = file[row.offset..row.offset + row.size]
+  prove file.with_item_at(at, byte)[row.offset..row.offset + row.size]
+    == stored.with_item_at(at - row.offset, byte)
+  crc.crc32_shows_change(0, stored, at - row.offset, byte)
+}
+
 pub fn Block.entries(self) -> List<Entry> fails Malformed {
   var input = cursor.new(@bytes), found = List<Entry>()
   while not input.is_at_end() {

@@ -43,6 +43,10 @@ pub fn is_folder(path: [u8]) -> Bool { path.ends_with("/") }
 
 // The folder that holds this file or folder. The top's is empty.
 pub fn parent(path: [u8]) -> [u8] {
+  claim path.starts_with(result) and (result.size < path.size or path.is_empty())
+  claim result.is_empty() or result[result.size - 1] == '/'
+  claim every at in result.size..path.size - 1 { path[at] != '/' }
+
   if path.is_empty() { return path }
   folder_part(path[..path.size - 1])
 }

@@ -19,8 +19,6 @@ pub fn Spans.of(take spans: List<Span>) -> Spans {
   Spans { sorted }
 }
 
-pub fn Spans.is_empty(self) -> Bool { @sorted.is_empty() }
-
 pub fn Spans.has(self, path: [u8]) -> Bool {
   @first_ending_after(path) is some(span) and span.from[..] <= path
 }

@@ -117,7 +117,11 @@ fn plus(sum: Totals, entry: Entry) -> Totals {
   }
 }
 
-fn add(a: Amount, b: Amount) -> Amount { a.checked_add(b) else fail TooLarge {} }
+fn add(a: Amount, b: Amount) -> Amount {
+  claim fails == (a + b > Int.max_value())
+
+  a.checked_add(b) else fail TooLarge {}
+}
 
 proof fn one_more(was: Totals, now: Totals, folder: [u8], entry: Entry, rest: [Entry]) {
   require adds_up(was, folder, rest)
