@@ -36,8 +36,6 @@ pub proof fn a_changed_byte_is_caught(file: [u8], row: Row, at: Int, byte: u8) {
   claim Block.checked(file, row) is none or Block.checked(file.with_item_at(at, byte), row) is none
 
   stored = file[row.offset..row.offset + row.size]
-  prove file.with_item_at(at, byte)[row.offset..row.offset + row.size]
-    == stored.with_item_at(at - row.offset, byte)
   crc.crc32_shows_change(0, stored, at - row.offset, byte)
 }
 
