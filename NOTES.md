@@ -16,3 +16,22 @@
 5. The viewer always finds a whole index, the last one or the new one, and two refreshes at once
    don't lose each other's changes.
 6. Nothing in my folder is changed, and nothing outside it gets into the index.
+
+## Other rules
+- Hidden files are indexed. A file with several hard links counts under each name, so a change to it
+  has to be listed under each.
+- A change that keeps a file's size and its time, to the second, doesn't change the index.
+- A list needn't name the folders above a listed path, even if they were made or removed.
+- Empty lines in a list are skipped, but nothing is trimmed, not even a carriage return. An absolute
+  path, or one with `..` in it, is refused, and then none of the list is applied.
+- A folder that has to be read and can't be is a failure. It's never taken to be empty.
+- The whole folder is read if the index is missing or empty, if its header or table is damaged, if a
+  block that has to be decoded passes its checksum but makes no sense, or if a damaged block held a
+  folder that has gone without being listed.
+- A refresh keeps the last index's stride, or uses 64 if the header can't be read.
+- A file that doesn't begin as an index does is never replaced, since it may be a document. So an
+  index whose first 8 bytes are damaged has to be removed by hand.
+- The index can't be inside its folder, where saving it would make it out of date.
+- The index doesn't record which folder it describes. Only the check notices a wrong one.
+- The check also fails if the folder changes while it runs.
+- Files that add up to 2^63 bytes or more are refused, by the old builder too.
