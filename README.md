@@ -51,7 +51,7 @@ most of the files is slower than a rebuild.
 - A folder whose totals are redone gets the exact sum of the bytes, files and folders of the entries
   directly in it, and that step changes nothing else. Choosing those folders and gathering their
   entries are only tested, and so it's only tested that every total in the index is right.
-- No bytes can crash the code that decodes an index or a change list.
+- No bytes can make the Stet code that decodes an index or a change list panic.
 
 **Checked on every refresh,** unless you pass `--no-check`: the new index equals the old builder's
 byte for byte, and the old lookups find each entry of the opened blocks and none that was removed.

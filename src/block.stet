@@ -40,6 +40,8 @@ pub proof fn a_changed_byte_is_caught(file: [u8], row: Row, at: Int, byte: u8) {
 }
 
 pub fn Block.entries(self) -> List<Entry> fails Malformed {
+  claim never panics
+
   var input = cursor.new(@bytes), found = List<Entry>()
   while not input.is_at_end() {
     previous: [u8] = if found.last() is some(last) { last.path } else { [] }

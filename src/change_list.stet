@@ -8,6 +8,8 @@ pub data BadItem { index: Size, item: List<u8> }
 // Returns each item's place. Empty items are skipped, but nothing is trimmed, since a name can end
 // in a space or a carriage return.
 pub fn parse(list: [u8], separator: u8) -> List<List<u8>> {
+  claim never panics
+
   var places = List<List<u8>>()
   for index, item in list.split(separator).list() {
     if item.is_empty() { continue }

@@ -30,6 +30,8 @@ pub fn Index.blank(stride: Stride) -> Index {
 
 // If the header or the table is damaged, no block can be found, so the result is blank.
 pub fn Index.read(file: [u8]) -> Index {
+  claim never panics
+
   header = read_header(file) catch _ { return Index.blank(entries.default_stride) }
   rows = read_table(file, header) catch _ { return Index.blank(header.stride) }
   var slots = List<Slot>()
