@@ -31,7 +31,8 @@
 - A refresh keeps the last index's stride, or uses 64 if the header can't be read.
 - A file that doesn't begin as an index does is never replaced, since it may be a document. So an
   index whose first 8 bytes are damaged has to be removed by hand.
-- The index can't be inside its folder, where saving it would make it out of date.
+- The index can't be inside its folder, where saving it would make it out of date. If `--index` is a
+  link, or goes through one, what counts is where it leads, even if nothing is there yet.
 - The index doesn't record which folder it describes. Only the check notices a wrong one.
 - The check also fails if the folder changes while it runs.
 - Files that add up to 2^63 bytes or more are refused, by the old builder too.

@@ -1,4 +1,5 @@
 // The one place where anything is written to the disk.
+import file_details
 import io
 import ./index { magic }
 
@@ -19,9 +20,20 @@ pub fn replace<E>(
   folder: Path,
   make: readonly fn([u8]) -> (List<u8>, Text) fails E,
 ) -> Text {
-  if io.is_within(index, folder) { fail Refusal.inside_folder }
+  // Nothing is written but one file, which was first found to be outside the folder.
+  claim before io.update(saved, _, _, _) {
+    last file_details.resolve_link(index) returned target
+      and saved == target
+      and last io.is_within(saved, folder) returned false
+  }
+
+  claim never uses files except [files.read, io.update]
+
+  // A save follows a link to a file that's missing, but `is_within` doesn't.
+  target = file_details.resolve_link(index)
+  if io.is_within(target, folder) { fail Refusal.inside_folder }
   var summary = ""
-  io.update(index, contents => {
+  io.update(target, contents => {
     last = contents else []
     if not magic.starts_with(last.first_items(magic.size)) { fail Refusal.not_an_index }
     (file, text) = make(last)
