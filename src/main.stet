@@ -68,11 +68,14 @@ fn next_index(
   settings: Refresh,
 ) -> (List<u8>, Text) {
   claim if succeeds and not settings.no_check {
-    last OldIndexer.build returned rebuilt and rebuilt == result.0
+    last Index.read(last_file) returned last_index
+      and verify.was_rebuilt(result.0, folder, last_index.stride)
   }
 
   claim if succeeds and not settings.no_check {
-    last verify.through_lookups(checked) returned _ and checked.file == result.0
+    last refresh.refresh returned refreshed
+      and verify.were_found(result.0, refreshed.patched.entries)
+      and verify.were_missed(result.0, refreshed.patched.removed)
   }
 
   last = Index.read(last_file)

@@ -19,8 +19,33 @@ pub Mismatch is Shown {
   }
 }
 
+// The old builder was run on this folder with this stride, and wrote these very bytes.
+pub spec fn was_rebuilt(file: [u8], folder: Path, stride: Stride) -> Bool {
+  last OldIndexer.build(granted, stride) returned built
+    and granted == grants.readable(folder)
+    and built[..] == file
+}
+
+// The old lookups were asked for each of these entries in this file, and gave just its details.
+pub spec fn were_found(file: [u8], entries: [Entry]) -> Bool {
+  any OldIndexer.look_up(index, asked) returned answers {
+    index == file and asked.size == entries.size and every at, entry in entries {
+      asked[at] == entry.path and answers.get(at) == some(some(entry.details))
+    }
+  }
+}
+
+// They were asked for each of these paths in this file, and found none of them.
+pub spec fn were_missed(file: [u8], removed: [List<u8>]) -> Bool {
+  any OldIndexer.look_up(index, asked) returned answers {
+    index == file
+      and asked == removed
+      and every at in 0..removed.size { answers.get(at) is some(none) }
+  }
+}
+
 pub fn against_rebuild(file: [u8], folder: Path, stride: Stride) {
-  claim if succeeds { last OldIndexer.build returned built and built[..] == file }
+  claim succeeds == was_rebuilt(file, folder, stride)
 
   rebuilt = OldIndexer.build(grants.readable(folder), stride)
   if rebuilt[..] == file { return }
@@ -31,13 +56,33 @@ pub fn against_rebuild(file: [u8], folder: Path, stride: Stride) {
 
 // The old lookups have to find each entry of the opened blocks, and none that was removed.
 pub fn through_lookups(patched: Patched) {
+  claim if succeeds {
+    were_found(patched.file, patched.entries) and were_missed(patched.file, patched.removed)
+  }
+
+  // It names a path only if the lookups were asked for it, and answered wrongly.
+  claim if fails Mismatch.wrong_lookup(path) {
+    last OldIndexer.look_up(_, asked) returned answers and any at, answer in answers {
+      asked.get(at) == path
+        and ((answer is not none and patched.removed.has(path))
+          or patched.entries.any(entry => entry.path == path and answer != entry.details))
+    }
+  }
+
   answers = OldIndexer.look_up(patched.file, patched.entries.map(entry => copy entry.path))
   for at, entry in patched.entries {
+    invariant every done in 0..at {
+      answers.get(done) == some(some(patched.entries[done].details))
+    }
+
     if answers[at] != entry.details { fail Mismatch.wrong_lookup(entry.path) }
   }
 
-  for at, answer in OldIndexer.look_up(patched.file, patched.removed) {
-    if answer is not none { fail Mismatch.wrong_lookup(patched.removed[at]) }
+  leftovers = OldIndexer.look_up(patched.file, patched.removed)
+  for at, path in patched.removed {
+    invariant every done in 0..at { leftovers.get(done) is some(none) }
+
+    if leftovers[at] is not none { fail Mismatch.wrong_lookup(path) }
   }
 }
 
