@@ -20,8 +20,17 @@ pub fn Slot.span(self) -> read Span {
   }
 }
 
-// The slots are in order, and every path is in the span of just one.
 pub type Index { pub readonly stride: Stride, pub readonly slots: List<Slot> }
+  claim divide_all_paths(@slots)
+
+// The slots are in order, and every path is in the span of just one.
+pub spec fn divide_all_paths(slots: [Slot]) -> Bool {
+  slots.size > 0
+    and slots[0].span().from == "/".bytes
+    and slots[slots.size - 1].span().to == "0".bytes
+    and (every slot in slots { slot.span().from < slot.span().to })
+    and every at in 1..slots.size { slots[at - 1].span().to == slots[at].span().from }
+}
 
 // An index of which nothing is known, so that refreshing it reads the whole folder.
 pub fn Index.blank(stride: Stride) -> Index {
@@ -35,7 +44,9 @@ pub fn Index.read(file: [u8]) -> Index {
   header = read_header(file) catch _ { return Index.blank(entries.default_stride) }
   rows = read_table(file, header) catch _ { return Index.blank(header.stride) }
   var slots = List<Slot>()
-  for row in rows {
+  for at, row in rows {
+    invariant slots.size == at and every done, slot in slots { slot.span() == rows[done].span }
+
     slots.push(
       if Block.checked(file, row) is some(block) { :intact(block) } else { :damaged(row.span) }
     )
@@ -48,6 +59,11 @@ pub fn Index.read(file: [u8]) -> Index {
 pub fn Index.is_blank(self) -> Bool { @slots is [:damaged(_)] }
 
 pub fn Index.damaged_spans(self) -> List<Span> {
+  claim every span in result { @slots.has(:damaged(span)) }
+  claim every slot in @slots {
+    if slot is :damaged(span) { result.has(span) }
+  }
+
   var spans = List<Span>()
   for slot in @slots {
     if slot is :damaged(span) { spans.push(span) }
@@ -79,11 +95,22 @@ fn read_header(file: [u8]) -> Header {
 }
 
 fn read_table(file: [u8], header: Header) -> List<Row> {
+  claim if succeeds {
+    result.size > 0
+      and result[0].span.from == "/".bytes
+      and result[result.size - 1].span.to == "0".bytes
+      and (every row in result { row.span.from < row.span.to })
+      and every at in 1..result.size { result[at - 1].span.to == result[at].span.from }
+  }
+
   bytes = file.slice(header.table_offset, file.size) else fail Malformed {}
   if crc.crc32(0, bytes) != header.table_checksum { fail Malformed {} }
 
   var input = cursor.new(bytes), rows = List<Row>()
   while not input.is_at_end() {
+    invariant rows.is_empty() or rows[rows.size - 1].span.to == "0".bytes
+    invariant every at in 1..rows.size { rows[at - 1].span.to == rows[at].span.from }
+
     row = read_row(edit input)
     if not rows.is_empty() { rows[rows.size - 1].span.to = row.span.from }
     rows.push(row)

@@ -32,6 +32,26 @@ pub data Span { from: List<u8>, to: List<u8> }
 
 pub fn Span.has(self, path: [u8]) -> Bool { @from[..] <= path < @to[..] }
 
+// A folder comes before all that's beneath it.
+pub proof fn prefix_comes_first(prefix: [u8], path: [u8]) {
+  require prefix.is_prefix_of(path)
+  claim prefix <= path
+
+  less_past(path, prefix, prefix.size)
+}
+
+// All that's beneath a folder is together.
+pub proof fn prefix_has_no_gaps(prefix: [u8], path: [u8], later: [u8]) {
+  require prefix <= path <= later and prefix.is_prefix_of(later)
+  claim prefix.is_prefix_of(path)
+
+  same = range_list(0, min(prefix.size, path.size)).find_where(at => prefix[at] != path[at])
+    else min(prefix.size, path.size)
+  prove prefix[..same] == path[..same]
+  less_past(path, prefix, same)
+  less_past(later, path, same)
+}
+
 // The folder at this place, and all that's beneath it. '0' is the byte after '/'.
 pub fn folder_span(place: [u8]) -> Span {
   Span { from: folder_at(place), to: concat([place, "0"]) }
@@ -59,6 +79,8 @@ pub fn folder_part(path: [u8]) -> [u8] {
 
 // The file or the folder at this place, and all that's beneath it.
 pub fn spans_at(place: [u8]) -> List<Span> {
+  claim every span in result { span.from < span.to }
+
   [Span { from: place, to: concat([place, "\0"]) }, folder_span(place)]
 }
 

@@ -1,14 +1,52 @@
 // A set of paths, such as all those that the last index may be wrong about.
 import ./paths { Span }
 
-// They're in order, with gaps between them.
 pub type Spans { sorted: List<Span> }
+  claim are_apart(@sorted)
 
-// The spans may overlap, and come in any order. None may be empty.
+// They're in order, with gaps between them, and none is empty.
+spec fn are_apart(spans: [Span]) -> Bool {
+  every at, span in spans {
+    span.from < span.to and every earlier in 0..at { spans[earlier].to < span.from }
+  }
+}
+
+pub spec fn is_in_any(spans: [Span], path: [u8]) -> Bool {
+  any span in spans { span.from[..] <= path < span.to[..] }
+}
+
+// What `has` means.
+pub spec fn Spans.holds(self, path: [u8]) -> Bool {
+  opaque
+  is_in_any(@sorted, path)
+}
+
+// What `touches` means.
+pub spec fn Spans.reaches(self, folder: [u8]) -> Bool {
+  opaque
+  any path: [u8] { folder.is_prefix_of(path) and @holds(path) }
+}
+
+// The spans may overlap, and come in any order.
 pub fn Spans.of(take spans: List<Span>) -> Spans {
+  proved require every span in spans { span.from < span.to }
+  claim every path: [u8] { result.holds(path) == is_in_any(old spans, path) }
+
   spans.sort_by(span => span.from[..])
+  spec given = spans
+  prove every path: [u8] { is_in_any(given, path) == is_in_any(old spans, path) }
   var sorted = List<Span>()
-  for span in take spans {
+  for at, span in take spans {
+    invariant are_apart(sorted)
+    invariant sorted.is_empty() or (at > 0 and sorted[sorted.size - 1].from <= given[at - 1].from)
+    invariant every path: [u8] {
+      if is_in_any(sorted, path) { is_in_any(given, path) }
+    }
+
+    invariant every path: [u8] {
+      if is_in_any(given[..at], path) { is_in_any(sorted, path) }
+    }
+
     if sorted.is_empty() or sorted[sorted.size - 1].to < span.from {
       sorted.push(span)
     } else if sorted[sorted.size - 1].to < span.to {
@@ -20,15 +58,35 @@ pub fn Spans.of(take spans: List<Span>) -> Spans {
 }
 
 pub fn Spans.has(self, path: [u8]) -> Bool {
+  claim result == @holds(path)
+
   @first_ending_after(path) is some(span) and span.from[..] <= path
 }
 
 // Whether the set has this folder, or any path that could be beneath it.
 pub fn Spans.touches(self, folder: [u8]) -> Bool {
-  @first_ending_after(folder) is some(span)
-    and (span.from[..] <= folder or span.from.starts_with(folder))
+  claim result == @reaches(folder)
+
+  span = @first_ending_after(folder) else return false
+  prove if span.from[..] <= folder { @holds(folder) }
+  prove @holds(span.from)
+  prove every path: [u8] {
+    if folder.is_prefix_of(path) and @holds(path) {
+      span.from[..] <= folder or folder.is_prefix_of(span.from)
+    }
+  } by {
+    paths.prefix_comes_first(folder, path)
+    if folder < span.from[..] { paths.prefix_has_no_gaps(folder, span.from, path) }
+  }
+
+  span.from[..] <= folder or span.from.starts_with(folder)
 }
 
 fn Spans.first_ending_after(self, path: [u8]) -> read Span? {
+  claim if result is some(span) { @sorted.has(span) and path < span.to[..] }
+  claim every other in @sorted {
+    other.to[..] <= path or (result is some(span) and span.from <= other.from)
+  }
+
   @sorted.get(@sorted.partition_point(span => span.to[..] <= path))
 }
