@@ -10,6 +10,17 @@ pub type Details = file(size: Amount, modified: Int) | folder(Totals)
 
 pub data Entry { path: List<u8>, details: Details }
 
+// No path comes twice.
+pub spec fn are_in_order(entries: [Entry]) -> Bool {
+  every later in 0..entries.size {
+    every at in 0..later { entries[at].path < entries[later].path }
+  }
+}
+
+pub spec fn has_path(entries: [Entry], path: [u8]) -> Bool {
+  any entry in entries { entry.path[..] == path }
+}
+
 // About how many entries a block has.
 pub type Stride = Int where 1 <= it <= 65_535
 

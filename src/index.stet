@@ -6,6 +6,7 @@ import cursor { Cursor }
 import ./block { Block, Malformed, Row }
 import ./entries { Stride }
 import ./paths { Span }
+import ./spans { Spans }
 
 pub const magic = "FOLDIDX1"
 pub const header_size = 36
@@ -64,12 +65,23 @@ pub fn Index.damaged_spans(self) -> List<Span> {
     if slot is :damaged(span) { result.has(span) }
   }
 
-  var spans = List<Span>()
+  var damaged = List<Span>()
   for slot in @slots {
-    if slot is :damaged(span) { spans.push(span) }
+    if slot is :damaged(span) { damaged.push(span) }
   }
 
-  spans
+  damaged
+}
+
+// The set has every path that a damaged block may have held.
+pub spec fn Index.damage_is_in(self, set: Spans) -> Bool {
+  every slot in @slots {
+    if slot is :damaged(span) {
+      every path: [u8] {
+        if span.from[..] <= path < span.to[..] { set.holds(path) }
+      }
+    }
+  }
 }
 
 // It's false for a path that only a damaged block could tell of.

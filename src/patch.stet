@@ -1,7 +1,7 @@
 // Makes the new index from the last one and from what was read from the folder. It works out which
 // blocks have to be opened, redoes the totals in those, and copies every block that's still right.
 import ./block { Block }
-import ./entries { Entry }
+import ./entries { Entry, are_in_order }
 import ./index { Index, Slot }
 import ./paths { Span }
 import ./spans { Spans }
@@ -33,6 +33,9 @@ type Piece = unchanged(read Block) | changed([Entry])
 // `stale` has every path that `last` may be wrong about, including those of its damaged blocks.
 // `found` is all that the folder has at those paths, in order.
 pub fn apply(last: Index, stale: Spans, found: [Entry]) -> Patched {
+  proved require last.damage_is_in(stale)
+  proved require are_in_order(found) and every entry in found { stale.holds(entry.path) }
+
   var parts = List<Part>(), entries = List<Entry>(), removed = List<List<u8>>()
   for slot in last.slots {
     if slot is :intact(block) and not has_to_open(block.row.span, stale) {

@@ -1,7 +1,7 @@
 // Works out from a change list what's stale, reads that from the folder, and patches the index.
 import io
 import ./block
-import ./entries { Entry }
+import ./entries { Entry, are_in_order, has_path }
 import ./index { Index }
 import ./patch { Patched }
 import ./paths
@@ -18,6 +18,12 @@ pub data Refreshed {
 
 // A changed place stands for all that's beneath it too, so that a folder can be moved or removed.
 pub fn refresh(top: io.Folder, last: Index, changed: [List<u8>]) -> Refreshed {
+  // If a block is damaged, the folder is scanned from the top for all the paths that it may have
+  // held, and nothing that the scan finds is dropped.
+  claim before patch.apply(patched, _, found) {
+    if any slot in patched.slots { slot is :damaged(_) } { damage_was_read(patched, found) }
+  }
+
   if last.is_blank() { return start_over(top, last) }
   reread(top, last, changed) catch e {
     match e {
@@ -29,9 +35,16 @@ pub fn refresh(top: io.Folder, last: Index, changed: [List<u8>]) -> Refreshed {
   }
 }
 
+spec fn damage_was_read(index: Index, found: [Entry]) -> Bool {
+  last scan.entries_at(_, place, wanted) returned scanned
+    and place.is_empty()
+    and index.damage_is_in(wanted)
+    and every entry in scanned { has_path(found, entry.path) }
+}
+
 fn start_over(top: io.Folder, last: Index) -> Refreshed {
   everything = Spans.of([paths.everything()])
-  found = scan.entries_at(top, "", everything).sorted_by(entry => entry.path[..])
+  found = in_order(scan.entries_at(top, "", everything))
   patched = patch.apply(Index.blank(last.stride), everything, found) catch e {
     match e {
       block.Malformed(_) | patch.Orphan(_) =>
@@ -48,17 +61,31 @@ fn reread(top: io.Folder, last: Index, changed: [List<u8>]) -> Refreshed {
   damaged = last.damaged_spans()
   stale = Spans.of(damaged + places.flat_map(place => paths.spans_at(place)))
 
-  var found = List<Entry>()
-  for place in places { found.append(scan.entries_at(top, place, stale)) }
-  if not damaged.is_empty() { found.append(scan.entries_at(top, "", Spans.of(damaged))) }
-  found.sort_by(entry => entry.path[..])
-  found.dedup_by(entry => entry.path[..])
+  var scanned = List<Entry>()
+  for place in places {
+    invariant every entry in scanned { stale.holds(entry.path) }
 
+    scanned.append(scan.entries_at(top, place, stale))
+  }
+
+  if not damaged.is_empty() { scanned.append(scan.entries_at(top, "", Spans.of(damaged))) }
+  found = in_order(scanned)
   Refreshed {
     patched: patch.apply(last, stale, found),
     read_count: found.size,
     damaged_blocks: damaged.size,
   }
+}
+
+// Keeps one entry for each path.
+fn in_order(take found: List<Entry>) -> List<Entry> {
+  claim are_in_order(result)
+  claim every entry in result { (old found).has(entry) }
+  claim every entry in old found { has_path(result, entry.path) }
+
+  found.sort_by(entry => entry.path[..])
+  found.dedup_by(entry => entry.path[..])
+  found
 }
 
 // A list may name only the files in a folder that was made, removed or replaced by a link. So each

@@ -1,6 +1,6 @@
 // Reads entries from the folder itself. Like the old builder, it follows no link, and leaves out
 // all but regular files and folders. A folder's totals start at zero.
-import file_trees
+import file_trees { WalkAction, WalkEntry }
 import io
 import system
 import ./entries { Entry, Totals }
@@ -13,6 +13,17 @@ pub fn is_folder(top: io.Folder, place: [u8]) -> Bool { top.stat(name_of(place))
 // Returns the entries at this place and beneath it that are in `wanted`, in any order. It doesn't
 // enter a folder that has none of them. Each place above this one has to be a folder.
 pub fn entries_at(top: io.Folder, place: [u8], wanted: Spans) -> List<Entry> {
+  claim if succeeds { are_wanted(result, wanted) }
+
+  // A folder is read by one walk, which is told all that's wanted.
+  claim if succeeds {
+    not (last io.Folder.stat returned some(stat) and stat.kind is :folder)
+      or (last walk(_, start, asked) returned found
+        and start == place + "/".bytes
+        and asked == wanted
+        and found == result)
+  }
+
   stat = top.stat(name_of(place)) else return []
   if stat.kind is :file and wanted.has(place) {
     return [file_entry(place, stat.size, stat.modified)]
@@ -24,29 +35,71 @@ pub fn entries_at(top: io.Folder, place: [u8], wanted: Spans) -> List<Entry> {
   walk(top.subfolder(name_of(place)), paths.folder_at(place), wanted)
 }
 
+spec fn are_wanted(found: [Entry], wanted: Spans) -> Bool {
+  every entry in found { wanted.holds(entry.path) }
+}
+
 // `start` is the folder's own path.
 fn walk(folder: io.Folder, start: [u8], wanted: Spans) -> List<Entry> {
+  claim if succeeds { are_wanted(result, wanted) }
+  claim if succeeds and wanted.holds(start) { entries.has_path(result, start) }
+
   var found = List<Entry>()
   if wanted.has(start) { found.push(folder_entry(start)) }
   file_trees.walk_in(folder, visited => {
-    if visited.event is :failed(reason) { fail file_trees.error_at(visited, reason) }
-    :found(kind) = visited.event else return :enter
+    invariant are_wanted(found, wanted)
+    invariant if wanted.holds(start) { found.size > 0 and found[0].path[..] == start }
 
-    var path = concat([start, visited.relative_path])
-    if kind is :folder {
-      path.push('/')
-      if not wanted.touches(path) { return :skip }
-      if wanted.has(path) { found.push(folder_entry(path)) }
-    } else if wanted.has(path)
-        and file_trees.metadata_of(visited) is some(metadata)
-        and metadata.kind is :file {
-      found.push(file_entry(path, metadata.size, metadata.modified))
-    }
-
-    :enter
+    visit(visited, start, wanted, edit found)
   })
 
   found
+}
+
+fn visit(visited: WalkEntry, start: [u8], wanted: Spans, edit found: List<Entry>) -> WalkAction {
+  spec place = start + visited.relative_path
+
+  // What can't be read is never passed over.
+  claim if visited.event is :failed(_) { fails }
+
+  // The walk never stops early, and it enters each folder that could hold a wanted path.
+  claim if succeeds {
+    result is :enter or (result is :skip and not wanted.reaches(place + "/".bytes))
+  }
+
+  // Each wanted folder is added, and so is each wanted file that's still there.
+  claim if succeeds and visited.event is :found(:folder) and wanted.holds(place + "/".bytes) {
+    found.last() is some(added) and added.path == place + "/".bytes and added.details is :folder(_)
+  }
+
+  claim if succeeds and visited.event is :found(:file) and wanted.holds(place) {
+    last file_trees.metadata_of(visited) returned answer
+      and if answer is some(metadata) and metadata.kind is :file {
+        found.last() is some(added)
+          and added.path == place
+          and added.details is :file(size, modified)
+          and size == metadata.size
+          and modified == metadata.modified.seconds
+      }
+  }
+
+  claim (old found).is_prefix_of(found) and are_wanted(found[old found.size..], wanted)
+
+  if visited.event is :failed(reason) { fail file_trees.error_at(visited, reason) }
+  :found(kind) = visited.event else return :enter
+
+  var path = concat([start, visited.relative_path])
+  if kind is :folder {
+    path.push('/')
+    if not wanted.touches(path) { return :skip }
+    if wanted.has(path) { found.push(folder_entry(path)) }
+  } else if wanted.has(path)
+      and file_trees.metadata_of(visited) is some(metadata)
+      and metadata.kind is :file {
+    found.push(file_entry(path, metadata.size, metadata.modified))
+  }
+
+  :enter
 }
 
 fn name_of(place: [u8]) -> Text { system.decode_file_name(place.strip_prefix("/") else place) }

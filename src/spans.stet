@@ -66,6 +66,7 @@ pub fn Spans.has(self, path: [u8]) -> Bool {
 // Whether the set has this folder, or any path that could be beneath it.
 pub fn Spans.touches(self, folder: [u8]) -> Bool {
   claim result == @reaches(folder)
+  claim if @holds(folder) { result }
 
   span = @first_ending_after(folder) else return false
   prove if span.from[..] <= folder { @holds(folder) }
