@@ -4,7 +4,8 @@ must not panic
 
 import crc
 import cursor { Cursor }
-import ./entries { Amount, Details, Entry, Totals }
+import ./entries { Amount, Details, Entry, Stride, Totals, are_in_order }
+import ./format
 import ./paths { Span }
 
 // What the table says about a block. Its span runs from its first path to the next block's.
@@ -39,19 +40,56 @@ pub proof fn a_changed_byte_is_caught(file: [u8], row: Row, at: Int, byte: u8) {
   crc.crc32_shows_change(0, stored, at - row.offset, byte)
 }
 
+// What `entries` returns, or nothing if it would fail.
+pub spec fn Block.contents(self) -> [Entry] {
+  opaque
+
+  @decoded() else []
+}
+
+// The old builder could have written this block, as part of an index with this stride.
+pub spec fn Block.is_as_built(self, stride: Stride) -> Bool {
+  format.is_one_block(@contents(), stride) and @bytes == format.block_bytes(@contents())
+}
+
+pub proof fn Block.contents_fit_row(self) {
+  claim are_in_order(@contents())
+  claim every entry in @contents() { @row.span.from <= entry.path < @row.span.to }
+  claim @contents().is_empty()
+    or (@contents()[0].path == @row.span.from and @contents().size == @row.entry_count)
+}
+
 pub fn Block.entries(self) -> List<Entry> fails Malformed {
   claim never panics
+  claim if succeeds { result == @contents() and result.size > 0 }
+
+  @decoded() else fail Malformed {}
+}
+
+fn Block.decoded(self) -> List<Entry>? {
+  claim never panics
+  claim terminates
+  claim if result is some(found) {
+    are_in_order(found)
+      and (every entry in found { @row.span.from <= entry.path < @row.span.to })
+      and found.size > 0
+      and found[0].path == @row.span.from
+      and found.size == @row.entry_count
+  }
 
   var input = cursor.new(@bytes), found = List<Entry>()
   while not input.is_at_end() {
+    invariant are_in_order(found)
+    invariant every entry in found { @row.span.from <= entry.path < @row.span.to }
+
     previous: [u8] = if found.last() is some(last) { last.path } else { [] }
-    entry = read_entry(edit input, previous) catch _ { fail Malformed {} }
-    if entry.path[..] <= previous or not @row.span.has(entry.path) { fail Malformed {} }
+    entry = read_entry(edit input, previous) catch _ { return none }
+    if entry.path[..] <= previous or not @row.span.has(entry.path) { return none }
     found.push(entry)
   }
 
-  first = found.first() else fail Malformed {}
-  if first.path != @row.span.from or found.size != @row.entry_count { fail Malformed {} }
+  first = try found.first()
+  if first.path != @row.span.from or found.size != @row.entry_count { return none }
   found
 }
 
