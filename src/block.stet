@@ -4,8 +4,9 @@ must not panic
 
 import crc
 import cursor { Cursor }
-import ./entries { Amount, Details, Entry, Stride, Totals, are_in_order }
-import ./format
+import leb128
+import ./entries { Amount, Details, Entry, Stride, Totals, are_in_order, is_well_formed }
+import ./format { block_bytes, details_bytes, entry_bytes }
 import ./paths { Span }
 
 // What the table says about a block. Its span runs from its first path to the next block's.
@@ -49,7 +50,17 @@ pub spec fn Block.contents(self) -> [Entry] {
 
 // The old builder could have written this block, as part of an index with this stride.
 pub spec fn Block.is_as_built(self, stride: Stride) -> Bool {
-  format.is_one_block(@contents(), stride) and @bytes == format.block_bytes(@contents())
+  format.is_one_block(@contents(), stride) and @bytes == block_bytes(@contents())
+}
+
+// Its bytes and its row are the ones that FORMAT.md gives for these entries.
+pub spec fn Block.encodes(self, built: [Entry]) -> Bool {
+  @bytes == block_bytes(built)
+    and built.size > 0
+    and built.size == @row.entry_count
+    and built[0].path == @row.span.from
+    and are_in_order(built)
+    and every entry in built { is_well_formed(entry) and entry.path < @row.span.to }
 }
 
 pub proof fn Block.contents_fit_row(self) {
@@ -69,6 +80,10 @@ pub fn Block.entries(self) -> List<Entry> fails Malformed {
 fn Block.decoded(self) -> List<Entry>? {
   claim never panics
   claim terminates
+  claim every built: List<Entry> {
+    if @encodes(built) { result == built }
+  }
+
   claim if result is some(found) {
     are_in_order(found)
       and (every entry in found { @row.span.from <= entry.path < @row.span.to })
@@ -80,12 +95,37 @@ fn Block.decoded(self) -> List<Entry>? {
   var input = cursor.new(@bytes), found = List<Entry>()
   while not input.is_at_end() {
     invariant are_in_order(found)
+    invariant found.size + input.rest.size <= @bytes.size
+    invariant format.last_path(found).size + input.rest.size <= @bytes.size
+    invariant every built: List<Entry> {
+      if @encodes(built) {
+        found.is_prefix_of(built) and @bytes == block_bytes(found) + input.rest
+      }
+    }
+
     invariant every entry in found { @row.span.from <= entry.path < @row.span.to }
 
+    spec earlier = found
     previous: [u8] = if found.last() is some(last) { last.path } else { [] }
+    prove every built: List<Entry> {
+      if @encodes(built) {
+        found.size < built.size
+          and entry_bytes(built[found.size], previous).is_prefix_of(input.rest)
+      }
+    } by {
+      if @encodes(built) { next_entry(found, built, input.rest) }
+    }
+
     entry = read_entry(edit input, previous) catch _ { return none }
     if entry.path[..] <= previous or not @row.span.has(entry.path) { return none }
     found.push(entry)
+    prove found[..found.size - 1] == earlier
+  }
+
+  prove every built: List<Entry> {
+    if @encodes(built) { found == built }
+  } by {
+    if @encodes(built) { format.block_grows_at_its_end(built, found.size) }
   }
 
   first = try found.first()
@@ -93,17 +133,58 @@ fn Block.decoded(self) -> List<Entry>? {
   found
 }
 
+proof fn next_entry(found: [Entry], built: [Entry], rest: [u8]) {
+  require found.is_prefix_of(built)
+    and block_bytes(built) == block_bytes(found) + rest
+    and rest.size > 0
+  claim found.size < built.size
+    and entry_bytes(built[found.size], format.last_path(found)).is_prefix_of(rest)
+
+  prove found.size < built.size
+
+  format.block_grows_at_its_end(built, found.size + 1)
+  prove built[..found.size + 1][..found.size] == found
+}
+
 fn read_entry(edit input: Cursor, previous: [u8]) -> Entry {
-  shared_part = previous.slice(0, input.varint_size()) else fail Malformed {}
-  path = concat([shared_part, input.length_prefixed()])
-  bytes = read_amount(edit input)
-  details: Details = if paths.is_folder(path) {
-    :folder(Totals { bytes, files: read_amount(edit input), folders: read_amount(edit input) })
-  } else {
-    :file(bytes, input.zigzag_varint())
+  claim if succeeds { input.rest.size < old input.rest.size }
+  claim if succeeds {
+    result.path.size + input.rest.size <= previous.size + old input.rest.size
   }
 
+  claim every entry: Entry {
+    if is_well_formed(entry) and entry_bytes(entry, previous).is_prefix_of(old input.rest) {
+      succeeds and result == entry and old input.rest == entry_bytes(entry, previous) + input.rest
+    }
+  }
+
+  shared_part = previous.slice(0, input.varint_size()) else fail Malformed {}
+  path = concat([shared_part, input.length_prefixed()])
+  details = read_details(edit input, paths.is_folder(path))
   Entry { path, details }
 }
 
-fn read_amount(edit input: Cursor) -> Amount { Amount.of(input.varint()) else fail Malformed {} }
+fn read_details(edit input: Cursor, is_folder: Bool) -> Details {
+  claim input.rest.size <= old input.rest.size
+  claim every details: Details {
+    if is_folder == (details is :folder(_))
+        and details_bytes(details).is_prefix_of(old input.rest) {
+      succeeds and result == details and old input.rest == details_bytes(details) + input.rest
+    }
+  }
+
+  bytes = read_amount(edit input)
+  if not is_folder { return :file(bytes, input.zigzag_varint()) }
+  :folder(Totals { bytes, files: read_amount(edit input), folders: read_amount(edit input) })
+}
+
+fn read_amount(edit input: Cursor) -> Amount {
+  claim input.rest.size <= old input.rest.size
+  claim every amount: Amount {
+    if leb128.encoding(amount).is_prefix_of(old input.rest) {
+      succeeds and result == amount and old input.rest == leb128.encoding(amount) + input.rest
+    }
+  }
+
+  Amount.of(input.varint()) else fail Malformed {}
+}

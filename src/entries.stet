@@ -10,6 +10,13 @@ pub type Details = file(size: Amount, modified: Int) | folder(Totals)
 
 pub data Entry { path: List<u8>, details: Details }
 
+// Its path starts with a slash, and ends with one just if it's a folder.
+pub spec fn is_well_formed(entry: Entry) -> Bool {
+  entry.path.size > 0
+    and entry.path[0] == '/'
+    and (entry.path[entry.path.size - 1] == '/') == (entry.details is :folder(_))
+}
+
 // No path comes twice.
 pub spec fn are_in_order(entries: [Entry]) -> Bool {
   every later in 0..entries.size {

@@ -63,12 +63,26 @@ pub spec fn block_bytes(block: [Entry]) -> [u8] {
   block_bytes(earlier) + entry_bytes(entry, last_path(earlier))
 }
 
+pub proof fn block_grows_at_its_end(block: [Entry], count: Int) {
+  require 0 <= count <= block.size
+  decreases block.size
+  claim block_bytes(block[..count]).is_prefix_of(block_bytes(block))
+  claim count == block.size or block_bytes(block[..count]).size < block_bytes(block).size
+
+  if count < block.size {
+    block_grows_at_its_end(block[..block.size - 1], count)
+    prove block[..block.size - 1][..count] == block[..count]
+  }
+}
+
 pub spec fn last_path(entries: [Entry]) -> [u8] {
   if entries.size == 0 { [] } else { entries[entries.size - 1].path }
 }
 
 pub spec fn entry_bytes(entry: Entry, previous: [u8]) -> [u8] {
   opaque
+
+  claim result.size > 0
 
   shared_size = entry.path.common_prefix(previous).size
   leb128.encoding(shared_size) + sized(entry.path[shared_size..]) + details_bytes(entry.details)
