@@ -4,7 +4,7 @@ must not panic
 import crc
 import cursor { Cursor }
 import ./block { Block, Malformed, Row }
-import ./entries { Stride }
+import ./entries { Entry, Stride }
 import ./paths { Span }
 import ./spans { Spans }
 
@@ -21,6 +21,10 @@ pub fn Slot.span(self) -> read Span {
   }
 }
 
+pub spec fn Slot.contents(self) -> [Entry] {
+  if self is :intact(block) { block.contents() } else { [] }
+}
+
 pub type Index { pub readonly stride: Stride, pub readonly slots: List<Slot> }
   claim divide_all_paths(@slots)
 
@@ -31,6 +35,14 @@ pub spec fn divide_all_paths(slots: [Slot]) -> Bool {
     and slots[slots.size - 1].span().to == "0".bytes
     and (every slot in slots { slot.span().from < slot.span().to })
     and every at in 1..slots.size { slots[at - 1].span().to == slots[at].span().from }
+}
+
+pub proof fn slots_are_in_order(slots: [Slot], at: Int, later: Int) {
+  require divide_all_paths(slots) and 0 <= at < later < slots.size
+  decreases later
+  claim slots[at].span().to <= slots[later].span().from
+
+  if at + 1 < later { slots_are_in_order(slots, at, later - 1) }
 }
 
 // An index of which nothing is known, so that refreshing it reads the whole folder.

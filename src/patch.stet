@@ -1,7 +1,9 @@
 // Makes the new index from the last one and from what was read from the folder. It works out which
 // blocks have to be opened, redoes the totals in those, and copies every block that's still right.
+part proofs/patch
+
 import ./block { Block }
-import ./entries { Entry, are_in_order }
+import ./entries { Entry, are_in_order, has_path }
 import ./index { Index, Slot }
 import ./paths { Span }
 import ./spans { Spans }
@@ -36,19 +38,8 @@ pub fn apply(last: Index, stale: Spans, found: [Entry]) -> Patched {
   proved require last.damage_is_in(stale)
   proved require are_in_order(found) and every entry in found { stale.holds(entry.path) }
 
-  var parts = List<Part>(), entries = List<Entry>(), removed = List<List<u8>>()
-  for slot in last.slots {
-    if slot is :intact(block) and not has_to_open(block.row.span, stale) {
-      parts.push(:closed(block))
-      continue
-    }
-
-    was = if slot is :intact(block) { block.entries() } else { List<Entry>() }
-    start = entries.size
-    merge(was, within(found, slot.span()), stale, edit entries, edit removed)
-    parts.push(:opened(slot, was, start, entries.size))
-  }
-
+  var entries = List<Entry>(), removed = List<List<u8>>()
+  parts = open_slots(last, stale, found, edit entries, edit removed)
   if has_orphan(entries, stale) { fail Orphan {} }
   totals.redo(edit entries, stale)
 
@@ -57,13 +48,72 @@ pub fn apply(last: Index, stale: Spans, found: [Entry]) -> Patched {
   Patched { file, entries, removed, work }
 }
 
+// Returns a part for each slot, and puts what the opened ones now hold in `entries`.
+fn open_slots(
+  last: Index,
+  stale: Spans,
+  found: [Entry],
+  edit entries: List<Entry>,
+  edit removed: List<List<u8>>,
+) -> List<Part> {
+  proved require entries.is_empty()
+  proved require are_in_order(found) and every entry in found { stale.holds(entry.path) }
+  claim if succeeds {
+    result.size == last.slots.size and are_opened(result, last.slots, stale, found, entries)
+  }
+
+  var parts = List<Part>()
+  for at, slot in last.slots {
+    invariant parts.size == at and are_opened(parts, last.slots, stale, found, entries)
+
+    spec earlier_parts = parts
+    spec earlier = entries
+    if slot is :intact(block) and not has_to_open(block.row.span, stale) {
+      parts.push(:closed(block))
+      proof one_more_part(earlier_parts, parts[at], last.slots, stale, found, entries, [])
+      continue
+    }
+
+    was = if slot is :intact(block) { block.entries() } else { List<Entry>() }
+    proof if slot is :intact(block) { block.contents_fit_row() }
+    start = entries.size
+    merge(was, within(found, slot.span()), stale, edit entries, edit removed)
+    parts.push(:opened(slot, was, start, entries.size))
+    proof one_more_part(
+      earlier_parts,
+      parts[at],
+      last.slots,
+      stale,
+      found,
+      earlier,
+      entries[start..],
+    )
+  }
+
+  parts
+}
+
 // A block can stay closed if it lies wholly beneath a folder in which nothing is stale. Then none
 // of its entries or totals has changed, and that folder's totals stand for them higher up.
 fn has_to_open(span: Span, stale: Spans) -> Bool {
-  stale.touches(paths.folder_part(paths.parent(span.from).common_prefix(span.to)))
+  claim result or is_untouched(span, stale)
+
+  folder = paths.folder_part(paths.parent(span.from).common_prefix(span.to))
+  prove if not stale.reaches(folder) { is_untouched(span, stale) } by {
+    beneath_one_folder(span, folder, stale)
+  }
+
+  stale.touches(folder)
 }
 
 fn within(sorted: [Entry], span: Span) -> [Entry] {
+  proved require are_in_order(sorted)
+  claim are_in_order(result)
+  claim every entry in result { sorted.has(entry) and is_in(entry, span) }
+  claim every entry in sorted {
+    if is_in(entry, span) { result.has(entry) }
+  }
+
   rest = sorted[sorted.partition_point(entry => entry.path < span.from)..]
   rest[..rest.partition_point(entry => entry.path < span.to)]
 }
@@ -76,21 +126,49 @@ fn merge(
   edit entries: List<Entry>,
   edit removed: List<List<u8>>,
 ) {
+  proved require are_in_order(was) and are_in_order(found)
+  proved require every entry in found { stale.holds(entry.path) }
+  spec start = old entries.size
+  claim (old entries).is_prefix_of(entries) and are_in_order(entries[start..])
+  claim every entry in entries[start..] {
+    found.has(entry) or (was.has(entry) and not stale.holds(entry.path))
+  }
+
+  claim every entry in found { entries[start..].has(entry) }
+  claim every entry in was { stale.holds(entry.path) or entries[start..].has(entry) }
+
+  // The old paths that are stale and weren't found are the ones that it notes as removed.
+  claim removed
+    == old removed + was.filter(entry => has_gone(entry, found, stale)).map(entry => entry.path)
+
   var next = 0
-  for entry in was {
+  spec var added = List<Entry>()
+  for at, entry in was {
+    invariant 0 <= next <= found.size and entries == old entries + added
+    invariant is_merged(added, was, at, found, next, stale)
+    invariant removed
+      == old removed
+        + was[..at].filter(entry => has_gone(entry, found, stale)).map(entry => entry.path)
+
     while next < found.size and found[next].path < entry.path {
+      invariant 0 <= next <= found.size and entries == old entries + added
+      invariant is_merged(added, was, at, found, next, stale)
+
       entries.push(found[next])
+      spec added = added + [found[next]]
       next += 1
     }
 
     if not stale.has(entry.path) {
       entries.push(entry)
+      spec added = added + [entry]
     } else if next == found.size or found[next].path != entry.path {
       removed.push(entry.path)
     }
   }
 
   entries.extend(found[next..])
+  prove entries[start..] == added + found[next..]
 }
 
 // Only a stale folder can have gone, and any other may be in a closed block.

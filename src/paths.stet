@@ -71,6 +71,15 @@ pub fn parent(path: [u8]) -> [u8] {
   folder_part(path[..path.size - 1])
 }
 
+// A folder that's above a path is its parent, or is above that too.
+pub proof fn parent_is_nearest(folder: [u8], path: [u8]) {
+  require folder.is_prefix_of(path) and folder.size < path.size
+  require folder.is_empty() or folder[folder.size - 1] == '/'
+  claim folder.is_prefix_of(parent(path))
+
+  prove folder.size <= parent(path).size
+}
+
 // All up to the last slash.
 pub fn folder_part(path: [u8]) -> [u8] {
   slash = path.find_last('/') else return path[..0]

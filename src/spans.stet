@@ -27,6 +27,15 @@ pub spec fn Spans.reaches(self, folder: [u8]) -> Bool {
   any path: [u8] { folder.is_prefix_of(path) and @holds(path) }
 }
 
+// Every folder above a path of the set is touched.
+pub proof fn Spans.reaches_upward(self, folder: [u8], path: [u8]) {
+  require folder.is_prefix_of(path) and path.size <= 1 << 48
+  claim if @holds(path) or @reaches(path) { @reaches(folder) }
+
+  unfold @reaches(path)
+  unfold @reaches(folder)
+}
+
 // The spans may overlap, and come in any order.
 pub fn Spans.of(take spans: List<Span>) -> Spans {
   proved require every span in spans { span.from < span.to }
