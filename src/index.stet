@@ -45,6 +45,28 @@ pub proof fn slots_are_in_order(slots: [Slot], at: Int, later: Int) {
   if at + 1 < later { slots_are_in_order(slots, at, later - 1) }
 }
 
+pub proof fn every_path_has_a_slot(slots: [Slot], path: [u8]) {
+  require divide_all_paths(slots) and "/".bytes <= path < "0".bytes
+  claim any slot in slots { slot.span().from[..] <= path < slot.span().to[..] }
+
+  at = slots.find_where(slot => path < slot.span().to[..]) else 0
+  prove slots[at].span().from[..] <= path < slots[at].span().to[..]
+}
+
+// Each intact block is one that the old builder could have written, and holds just those of these
+// entries that are in its span. Any of the blocks may be damaged.
+pub spec fn Index.was_built_from(self, built: [Entry]) -> Bool {
+  every slot in @slots {
+    if slot is :intact(block) {
+      block.is_as_built(@stride)
+        and (every entry in block.contents() { built.has(entry) })
+        and every entry in built {
+          if block.row.span.from <= entry.path < block.row.span.to { block.contents().has(entry) }
+        }
+    }
+  }
+}
+
 // An index of which nothing is known, so that refreshing it reads the whole folder.
 pub fn Index.blank(stride: Stride) -> Index {
   Index { stride, slots: [:damaged(paths.everything())] }

@@ -3,11 +3,13 @@
 part proofs/patch
 
 import ./block { Block }
-import ./entries { Entry, are_in_order, has_path }
+import ./entries { Entry, Stride, are_in_order, has_path }
+import ./format
 import ./index { Index, Slot }
 import ./paths { Span }
 import ./spans { Spans }
 import ./totals
+import ./tree
 import ./writer { Writer }
 
 pub data Patched {
@@ -15,6 +17,7 @@ pub data Patched {
   entries: List<Entry>,  // what the opened blocks now hold, in order
   removed: List<List<u8>>,
   work: Work,
+  tree: ProofOnly<List<Entry>> = proof_only([]),  // all that the file holds, in order
 }
 
 pub data Work {
@@ -38,14 +41,30 @@ pub fn apply(last: Index, stale: Spans, found: [Entry]) -> Patched {
   proved require last.damage_is_in(stale)
   proved require are_in_order(found) and every entry in found { stale.holds(entry.path) }
 
+  // The file is the old builder's for the last entries, with those at stale paths replaced.
+  claim every before: List<Entry> {
+    if succeeds and last.was_built_from(before) {
+      result.file == format.index_of(result.tree, last.stride)
+        and tree.is_update(result.tree, before, stale, found)
+    }
+  }
+
   var entries = List<Entry>(), removed = List<List<u8>>()
   parts = open_slots(last, stale, found, edit entries, edit removed)
   if has_orphan(entries, stale) { fail Orphan {} }
+  spec merged = entries
   totals.redo(edit entries, stale)
+  spec whole = joined(parts, entries)
+  proof parts_make_a_whole(parts, last, stale, found, merged, entries)
+  prove every before: List<Entry> {
+    if last.was_built_from(before) { tree.is_update(whole, before, stale, found) }
+  } by {
+    whole_is_an_update(parts, last, stale, found, merged, entries, before)
+  }
 
   var work = Work { redone_totals: entries.count(entry => totals.is_stale_folder(entry, stale)) }
   file = write(Writer.new(last.stride), pieces_of(parts, entries), edit work)
-  Patched { file, entries, removed, work }
+  Patched { file, entries, removed, work, tree: proof_only(whole) }
 }
 
 // Returns a part for each slot, and puts what the opened ones now hold in `entries`.
@@ -183,10 +202,17 @@ fn has_orphan(entries: [Entry], stale: Spans) -> Bool {
   false
 }
 
-// No piece is empty.
 fn pieces_of(parts: [Part], entries: [Entry]) -> List<Piece> {
+  proved require every part in parts { is_within(part, entries) }
+  claim held_by(result) == joined(parts, entries)
+  claim every piece in result { is_from(piece, parts) }
+
   var pieces = List<Piece>()
-  for part in parts {
+  for at, part in parts {
+    invariant held_by(pieces) == joined(parts[..at], entries)
+    invariant every piece in pieces { is_from(piece, parts) }
+
+    prove parts[..at + 1][..at] == parts[..at]
     match part {
       :closed(block) => pieces.push(:unchanged(block))
       :opened(slot, was, start, end) => if slot is :intact(block)
@@ -209,15 +235,29 @@ fn Piece.first_path(self) -> [u8] {
 }
 
 fn write(take writer: Writer, pieces: [Piece], edit work: Work) -> List<u8> {
+  proved require writer.is_open() and writer.entries.is_empty()
+  spec stride = old writer.stride
+  spec are_sound = every piece in pieces { is_sound(piece, stride) }
+  claim if succeeds and are_sound { result == format.index_of(held_by(pieces), stride) }
+
   for at, piece in pieces {
+    invariant writer.stride == stride and writer.entries == held_by(pieces[..at])
+    invariant if are_sound { writer.is_right() }
+    invariant if are_sound and at < pieces.size {
+      writer.is_ready_for(pieces[at].contents()[0].path)
+    }
+
+    prove pieces[..at + 1][..at] == pieces[..at]
+    proof if piece is :unchanged(block) { block.contents_fit_row() }
+    proof if pieces.get(at + 1) is some(:unchanged(block)) { block.contents_fit_row() }
     match piece {
-      :changed(entries) => for entry in entries { writer.add(entry) }
+      :changed(entries) => writer.add_all(entries)
       :unchanged(block) => if writer.reuse(block, pieces.get(at + 1)?.first_path())
           is some(offset) {
         work.reused_blocks += 1
         if offset != block.row.offset { work.moved_blocks += 1 }
       } else {
-        for entry in block.entries() { writer.add(entry) }
+        writer.add_all(block.entries())
       }
     }
   }

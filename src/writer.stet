@@ -91,6 +91,21 @@ pub fn Writer.add(edit self, entry: Entry) {
   prove @entries[..@entries.size - 1] == old @entries
 }
 
+pub fn Writer.add_all(edit self, entries: [Entry]) {
+  spec is_ready = entries.size > 0 and (old self).is_ready_for(entries[0].path)
+  claim @stride == old @stride and @entries == old @entries + entries
+  claim if is_ready { @is_open() }
+
+  for at, entry in entries {
+    invariant @stride == old @stride and @entries == old @entries + entries[..at]
+    invariant if is_ready {
+      if at == 0 { @is_ready_for(entries[0].path) } else { @is_open() }
+    }
+
+    @add(entry)
+  }
+}
+
 // Copies a block whose entries come next, and returns its new offset. `next_path` is the one after
 // them, if there is one. If the old builder would no longer start and end a block just there, this
 // returns none, and the entries have to be added one by one.

@@ -164,3 +164,200 @@ proof fn one_more_part(
   prove is_part_for(part, slot, stale, found, entries + added)
   unfold are_opened(parts + [part], slots, stale, found, entries + added)
 }
+
+// ## The whole index
+
+spec fn is_within(part: Part, entries: [Entry]) -> Bool {
+  if part is :opened(slot, was, start, end) {
+    start <= end <= entries.size and was == slot.contents()
+  }
+}
+
+spec fn Part.contents(self, entries: [Entry]) -> [Entry] {
+  match self {
+    :closed(block) => block.contents()
+    :opened(_, _, start, end) => if start <= end <= entries.size { entries[start..end] } else { [] }
+  }
+}
+
+spec fn joined(parts: [Part], entries: [Entry]) -> List<Entry> {
+  part = parts.last() else return []
+  joined(parts[..parts.size - 1], entries) + part.contents(entries)
+}
+
+spec fn is_redone(entries: [Entry], merged: [Entry], stale: Spans) -> Bool {
+  entries.size == merged.size
+    and every at, entry in entries { tree.is_kept(entry, merged[at], stale) }
+}
+
+spec fn is_closed_in(entry: Entry, parts: [Part]) -> Bool {
+  any part in parts { part is :closed(block) and block.contents().has(entry) }
+}
+
+proof fn joined_has_each_part(parts: [Part], entries: [Entry]) {
+  decreases parts.size
+  claim every entry in joined(parts, entries) {
+    any part in parts { part.contents(entries).has(entry) }
+  }
+
+  claim every part in parts {
+    every entry in part.contents(entries) { joined(parts, entries).has(entry) }
+  }
+
+  if parts.size > 0 { joined_has_each_part(parts[..parts.size - 1], entries) }
+}
+
+proof fn joined_is_in_order(parts: [Part], slots: [Slot], entries: [Entry]) {
+  require index.divide_all_paths(slots) and parts.size <= slots.size
+  require every at, part in parts { fits(part.contents(entries), slots[at].span()) }
+  decreases parts.size
+  claim are_in_order(joined(parts, entries))
+  claim every entry in joined(parts, entries) {
+    parts.size > 0 and entry.path < slots[parts.size - 1].span().to
+  }
+
+  if parts.size > 0 { joined_is_in_order(parts[..parts.size - 1], slots, entries) }
+}
+
+spec fn fits(entries: [Entry], span: Span) -> Bool {
+  are_in_order(entries) and every entry in entries { is_in(entry, span) }
+}
+
+// The whole is in order, and has just the opened entries and those of the closed blocks.
+proof fn parts_make_a_whole(
+  parts: [Part],
+  last: Index,
+  stale: Spans,
+  found: [Entry],
+  merged: [Entry],
+  entries: [Entry],
+) {
+  require parts.size == last.slots.size and are_opened(parts, last.slots, stale, found, merged)
+  require is_redone(entries, merged, stale)
+
+  spec whole = joined(parts, entries)
+  claim every part in parts {
+    is_within(part, entries) and (if part.block() is some(block) { last.slots.has(:intact(block)) })
+  }
+
+  claim are_in_order(entries) and are_in_order(whole)
+  claim every entry in whole { entries.has(entry) or is_closed_in(entry, parts) }
+  claim every entry in entries { whole.has(entry) }
+  claim every part in parts {
+    if part is :closed(block) {
+      every entry in block.contents() { whole.has(entry) }
+    }
+  }
+
+  unfold are_opened(parts, last.slots, stale, found, merged)
+  prove are_in_order(entries)
+  prove every at, part in parts {
+    is_within(part, entries)
+      and (if part.block() is some(block) { last.slots.has(:intact(block)) })
+      and fits(part.contents(entries), last.slots[at].span())
+  } by {
+    unfold is_part_for(part, last.slots[at], stale, found, merged)
+    if part is :closed(block) { block.contents_fit_row() }
+  }
+
+  joined_is_in_order(parts, last.slots, entries)
+  joined_has_each_part(parts, entries)
+  prove every at, entry in entries { whole.has(entry) } by {
+    prove every place, part in parts {
+      if part is :opened(_, _, _, _) and is_in(merged[at], last.slots[place].span()) {
+        part.contents(entries).has(entry)
+      }
+    } by {
+      unfold is_part_for(part, last.slots[place], stale, found, merged)
+    }
+  }
+}
+
+proof fn whole_is_an_update(
+  parts: [Part],
+  last: Index,
+  stale: Spans,
+  found: [Entry],
+  merged: [Entry],
+  entries: [Entry],
+  before: [Entry],
+) {
+  require parts.size == last.slots.size and are_opened(parts, last.slots, stale, found, merged)
+  require is_redone(entries, merged, stale)
+  require last.damage_is_in(stale) and last.was_built_from(before)
+  require every entry in found { stale.holds(entry.path) }
+
+  spec whole = joined(parts, entries)
+  claim tree.is_update(whole, before, stale, found)
+
+  parts_make_a_whole(parts, last, stale, found, merged, entries)
+  unfold are_opened(parts, last.slots, stale, found, merged)
+  prove every entry in merged {
+    found.has(entry) or (before.has(entry) and not stale.holds(entry.path))
+  }
+
+  prove every at, part in parts {
+    if part is :closed(block) {
+      every entry in block.contents() { before.has(entry) and not stale.holds(entry.path) }
+    }
+  } by {
+    unfold is_part_for(part, last.slots[at], stale, found, merged)
+    unfold is_untouched(last.slots[at].span(), stale)
+    if part is :closed(block) { block.contents_fit_row() }
+  }
+
+  prove every entry in merged { has_path(whole, entry.path) }
+  prove every was in found {
+    if tree.is_indexed(was) { has_path(whole, was.path) }
+  } by {
+    index.every_path_has_a_slot(last.slots, was.path)
+    at = last.slots.find_where(slot => is_in(was, slot.span())) else 0
+    unfold is_part_for(parts[at], last.slots[at], stale, found, merged)
+    unfold is_untouched(last.slots[at].span(), stale)
+    prove merged.has(was)
+  }
+
+  prove every was in before {
+    if tree.is_indexed(was) and not stale.holds(was.path) { has_path(whole, was.path) }
+  } by {
+    index.every_path_has_a_slot(last.slots, was.path)
+    at = last.slots.find_where(slot => is_in(was, slot.span())) else 0
+    unfold is_part_for(parts[at], last.slots[at], stale, found, merged)
+    prove last.slots[at].contents().has(was)
+  }
+
+  unfold tree.is_update(whole, before, stale, found)
+}
+
+// ## The pieces
+
+spec fn Piece.contents(self) -> [Entry] {
+  match self {
+    :unchanged(block) => block.contents()
+    :changed(entries) => entries
+  }
+}
+
+spec fn held_by(pieces: [Piece]) -> List<Entry> {
+  piece = pieces.last() else return []
+  held_by(pieces[..pieces.size - 1]) + piece.contents()
+}
+
+spec fn Part.block(self) -> Block? {
+  match self {
+    :closed(block) => block
+    :opened(slot, _, _, _) => if slot is :intact(block) { block } else { none }
+  }
+}
+
+// No piece is empty, and each block is one of the last index's.
+spec fn is_from(piece: Piece, parts: [Part]) -> Bool {
+  match piece {
+    :unchanged(block) => any part in parts { part.block() == block }
+    :changed(entries) => entries.size > 0
+  }
+}
+
+spec fn is_sound(piece: Piece, stride: Stride) -> Bool {
+  piece.contents().size > 0 and if piece is :unchanged(block) { block.is_as_built(stride) }
+}
