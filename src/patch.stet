@@ -3,7 +3,7 @@
 part proofs/patch
 
 import ./block { Block }
-import ./entries { Entry, Stride, are_in_order, has_path }
+import ./entries { Entry, Stride, are_in_order, has_path, is_well_formed }
 import ./format
 import ./index { Index, Slot }
 import ./paths { Span }
@@ -49,6 +49,16 @@ pub fn apply(last: Index, stale: Spans, found: [Entry]) -> Patched {
     }
   }
 
+  // If the last totals were right, so are all the new ones, even if `stale` leaves a change out.
+  claim every before: List<Entry> {
+    if succeeds
+        and last.was_built_from(before)
+        and tree.is_tree(before)
+        and every entry in found { is_well_formed(entry) } {
+      tree.is_tree(result.tree)
+    }
+  }
+
   var entries = List<Entry>(), removed = List<List<u8>>()
   parts = open_slots(last, stale, found, edit entries, edit removed)
   if has_orphan(entries, stale) { fail Orphan {} }
@@ -60,6 +70,17 @@ pub fn apply(last: Index, stale: Spans, found: [Entry]) -> Patched {
     if last.was_built_from(before) { tree.is_update(whole, before, stale, found) }
   } by {
     whole_is_an_update(parts, last, stale, found, merged, entries, before)
+  }
+
+  proof whole_is_redone(parts, last, stale, found, merged, entries)
+  prove every before: List<Entry> {
+    if last.was_built_from(before)
+        and tree.is_tree(before)
+        and every entry in found { is_well_formed(entry) } {
+      tree.is_tree(whole)
+    }
+  } by {
+    tree.an_update_is_a_tree(whole, before, stale, found)
   }
 
   var work = Work { redone_totals: entries.count(entry => totals.is_stale_folder(entry, stale)) }
@@ -192,8 +213,15 @@ fn merge(
 
 // Only a stale folder can have gone, and any other may be in a closed block.
 fn has_orphan(entries: [Entry], stale: Spans) -> Bool {
+  claim result or have_stale_parents(entries, stale)
+
   var folders = Set.of<List<u8>>([paths.parent("/")])
-  for entry in entries {
+  for at, entry in entries {
+    invariant every folder in folders { folder.is_empty() or has_path(entries, folder) }
+    invariant every done in entries[..at] {
+      if stale.reaches(paths.parent(done.path)) { tree.has_parent(done, entries) }
+    }
+
     parent = paths.parent(entry.path)
     if not folders.has(parent) and stale.touches(parent) { return true }
     if entry.details is :folder(_) { _ = folders.add(entry.path) }

@@ -14,21 +14,21 @@ pub fn is_stale_folder(entry: Entry, stale: Spans) -> Bool {
 }
 
 // What an entry adds to the totals of the folder that holds it.
-spec fn bytes_of(entry: Entry) -> Int {
+pub spec fn bytes_of(entry: Entry) -> Int {
   match entry.details {
     :file(size, _) => size
     :folder(totals) => totals.bytes
   }
 }
 
-spec fn files_of(entry: Entry) -> Int {
+pub spec fn files_of(entry: Entry) -> Int {
   match entry.details {
     :file(_, _) => 1
     :folder(totals) => totals.files
   }
 }
 
-spec fn folders_of(entry: Entry) -> Int {
+pub spec fn folders_of(entry: Entry) -> Int {
   match entry.details {
     :file(_, _) => 0
     :folder(totals) => totals.folders + 1
@@ -36,7 +36,7 @@ spec fn folders_of(entry: Entry) -> Int {
 }
 
 // Whether these totals are the sum of the entries that are directly in `folder`.
-spec fn adds_up(totals: Totals, folder: [u8], entries: [Entry]) -> Bool {
+pub spec fn adds_up(totals: Totals, folder: [u8], entries: [Entry]) -> Bool {
   totals.bytes
       == entries.sum(entry => if paths.parent(entry.path) == folder { bytes_of(entry) } else { 0 })
     and totals.files

@@ -329,6 +329,81 @@ proof fn whole_is_an_update(
   unfold tree.is_update(whole, before, stale, found)
 }
 
+// ## The totals
+
+spec fn have_stale_parents(entries: [Entry], stale: Spans) -> Bool {
+  every entry in entries {
+    if stale.reaches(paths.parent(entry.path)) { tree.has_parent(entry, entries) }
+  }
+}
+
+// No closed block has a stale folder, or anything that's directly in one. So the sums over the
+// opened entries are sums over the whole.
+proof fn whole_is_redone(
+  parts: [Part],
+  last: Index,
+  stale: Spans,
+  found: [Entry],
+  merged: [Entry],
+  entries: [Entry],
+) {
+  require parts.size == last.slots.size and are_opened(parts, last.slots, stale, found, merged)
+  require is_redone(entries, merged, stale) and have_stale_parents(merged, stale)
+  require every at, entry in entries {
+    if entry.details is :folder(held) and stale.reaches(entry.path) {
+      totals.adds_up(held, entry.path, entries[at + 1..])
+    }
+  }
+
+  spec whole = joined(parts, entries)
+  claim tree.stale_folders_are_redone(whole, stale)
+
+  parts_make_a_whole(parts, last, stale, found, merged, entries)
+  prove every at, part in parts {
+    if part is :closed(block) {
+      every entry in block.contents() {
+        not stale.reaches(entry.path) and not stale.reaches(paths.parent(entry.path))
+      }
+    }
+  } by {
+    unfold are_opened(parts, last.slots, stale, found, merged)
+    unfold is_part_for(part, last.slots[at], stale, found, merged)
+    unfold is_untouched(last.slots[at].span(), stale)
+    if part is :closed(block) { block.contents_fit_row() }
+  }
+
+  prove every entry in whole {
+    if stale.reaches(entry.path) or stale.reaches(paths.parent(entry.path)) { entries.has(entry) }
+  }
+
+  prove every at, slot in last.slots { "/".bytes <= slot.span().from[..] } by {
+    if at > 0 { index.slots_are_in_order(last.slots, 0, at) }
+  }
+
+  prove every entry in merged { entry.path.size > 0 } by {
+    unfold are_opened(parts, last.slots, stale, found, merged)
+  }
+
+  prove every entry in merged { has_path(whole, entry.path) }
+  prove every at, entry in entries {
+    if stale.reaches(paths.parent(entry.path)) { tree.has_parent(entry, whole) }
+  } by {
+    prove entry.path == merged[at].path
+  }
+
+  prove every at, entry in entries {
+    if entry.details is :folder(held) and stale.reaches(entry.path) {
+      totals.adds_up(held, entry.path, whole)
+    }
+  } by {
+    if entry.details is :folder(held) and stale.reaches(entry.path) {
+      tree.adds_up_in_whole(held, entry.path, at, entries, whole)
+    }
+  }
+
+  unfold tree.stale_folders_are_redone(whole, stale)
+}
+
 // ## The pieces
 
 spec fn Piece.contents(self) -> [Entry] {
