@@ -59,6 +59,23 @@ pub fn apply(last: Index, stale: Spans, found: [Entry]) -> Patched {
     }
   }
 
+  // If it leaves none out, the file is the old builder's for what the folder now holds.
+  claim every before: List<Entry> {
+    every after: List<Entry> {
+      if succeeds
+          and last.was_built_from(before)
+          and tree.is_tree(before)
+          and tree.is_tree(after)
+          and tree.differ_only_in(before, after, stale)
+          and tree.is_found_in(found, after, stale) {
+        result.file == format.index_of(after, last.stride)
+      }
+    }
+  } by {
+    prove every entry in found { is_well_formed(entry) }
+    tree.a_complete_update(result.tree, before, after, stale, found)
+  }
+
   var entries = List<Entry>(), removed = List<List<u8>>()
   parts = open_slots(last, stale, found, edit entries, edit removed)
   if has_orphan(entries, stale) { fail Orphan {} }

@@ -32,6 +32,10 @@ pub data Span { from: List<u8>, to: List<u8> }
 
 pub fn Span.has(self, path: [u8]) -> Bool { @from[..] <= path < @to[..] }
 
+pub spec fn is_in_any(spans: [Span], path: [u8]) -> Bool {
+  any span in spans { span.from[..] <= path < span.to[..] }
+}
+
 // A folder comes before all that's beneath it.
 pub proof fn prefix_comes_first(prefix: [u8], path: [u8]) {
   require prefix.is_prefix_of(path)
@@ -86,15 +90,46 @@ pub fn folder_part(path: [u8]) -> [u8] {
   path[..=slash]
 }
 
-// The file or the folder at this place, and all that's beneath it.
+// The path is that of the file or the folder at this place, or is beneath it.
+pub spec fn is_at(path: [u8], place: [u8]) -> Bool {
+  path == place or (place + "/".bytes).is_prefix_of(path)
+}
+
 pub fn spans_at(place: [u8]) -> List<Span> {
   claim every span in result { span.from < span.to }
+  claim every path: [u8] { is_in_any(result, path) == is_at(path, place) } by {
+    spans_hold_just(place, path)
+  }
 
   [Span { from: place, to: concat([place, "\0"]) }, folder_span(place)]
 }
 
+proof fn spans_hold_just(place: [u8], path: [u8]) {
+  claim (place <= path < place + [0]) == (path == place)
+  claim (place + ['/'] <= path < place + ['0']) == (place + ['/']).is_prefix_of(path)
+
+  prefix_comes_first(place, place + ['/'])
+  if place <= path < place + [0] { prefix_has_no_gaps(place, path, place + [0]) }
+  if place <= path < place + ['0'] { prefix_has_no_gaps(place, path, place + ['0']) }
+  if (place + ['/']).is_prefix_of(path) { prefix_comes_first(place + ['/'], path) }
+  if place.is_prefix_of(path) {
+    less_past(path, place + [0], place.size)
+    less_past(path, place + ['/'], place.size)
+    less_past(path, place + ['0'], place.size)
+    if path.size > place.size and path[place.size] == 0 {
+      less_past(path, place + [0], place.size + 1)
+    }
+
+    if path.size > place.size and path[place.size] == '0' {
+      less_past(path, place + ['0'], place.size + 1)
+    }
+  }
+}
+
 // From the highest down, without the top itself.
 pub fn places_above(place: [u8]) -> List<[u8]> {
+  claim every folder in result { is_at(place, folder) }
+
   var above = List<[u8]>()
   for at in 1..place.size {
     if place[at] == '/' { above.push(place[..at]) }

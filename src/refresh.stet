@@ -1,13 +1,17 @@
 // Works out from a change list what's stale, reads that from the folder, and patches the index.
+part proofs/refresh
+
 import io
 import ./block
-import ./entries { Entry, are_in_order, has_path }
+import ./entries { Entry, Stride, are_in_order, has_path, is_well_formed }
+import ./format { index_of }
 import ./index { Index }
 import ./patch { Patched }
-import ./paths
+import ./paths { Span, is_at, is_in_any }
 import ./scan
 import ./spans { Spans }
 import ./totals
+import ./tree { is_tree }
 
 pub data Refreshed {
   patched: Patched,
@@ -18,6 +22,27 @@ pub data Refreshed {
 
 // A changed place stands for all that's beneath it too, so that a folder can be moved or removed.
 pub fn refresh(top: io.Folder, last: Index, changed: [List<u8>]) -> Refreshed {
+  // A complete list gives the old builder's bytes, whichever blocks are damaged.
+  claim every before: List<Entry> {
+    every after: List<Entry> {
+      if succeeds
+          and last.was_built_from(before)
+          and is_tree(before)
+          and is_tree(after)
+          and lists_every_change(changed, before, after)
+          and scan.has_seen(after) {
+        result.patched.file == index_of(after, last.stride)
+      }
+    }
+  }
+
+  // Every total is the sum of what's beneath it, whatever the list leaves out.
+  claim every before: List<Entry> {
+    if succeeds and last.was_built_from(before) and is_tree(before) and scan.has_seen_real_paths() {
+      holds_a_tree(result.patched, last.stride)
+    }
+  }
+
   // If a block is damaged, the folder is scanned from the top for all the paths that it may have
   // held, and nothing that the scan finds is dropped.
   claim before patch.apply(patched, _, found) {
@@ -35,6 +60,23 @@ pub fn refresh(top: io.Folder, last: Index, changed: [List<u8>]) -> Refreshed {
   }
 }
 
+pub spec fn lists_every_change(changed: [List<u8>], before: [Entry], after: [Entry]) -> Bool {
+  (every entry in before {
+    tree.has_like(after, entry) or is_listed(entry.path, changed)
+  })
+    and every entry in after {
+      tree.has_like(before, entry) or is_listed(entry.path, changed)
+    }
+}
+
+spec fn is_listed(path: [u8], places: [List<u8>]) -> Bool {
+  any place in places { is_at(path, place) }
+}
+
+spec fn holds_a_tree(patched: Patched, stride: Stride) -> Bool {
+  patched.file == index_of(patched.tree, stride) and is_tree(patched.tree)
+}
+
 spec fn damage_was_read(index: Index, found: [Entry]) -> Bool {
   last scan.entries_at(_, place, wanted) returned scanned
     and place.is_empty()
@@ -43,9 +85,32 @@ spec fn damage_was_read(index: Index, found: [Entry]) -> Bool {
 }
 
 fn start_over(top: io.Folder, last: Index) -> Refreshed {
+  claim every after: List<Entry> {
+    if succeeds and is_tree(after) and scan.has_seen(after) {
+      result.patched.file == index_of(after, last.stride)
+    }
+  }
+
+  claim if succeeds and scan.has_seen_real_paths() { holds_a_tree(result.patched, last.stride) }
+
   everything = Spans.of([paths.everything()])
-  found = in_order(scan.entries_at(top, "", everything))
-  patched = patch.apply(Index.blank(last.stride), everything, found) catch e {
+  scanned = scan.entries_at(top, "", everything)
+  spec all_scanned = scanned
+  found = in_order(scanned)
+  blank = Index.blank(last.stride)
+  spec nothing = List<Entry>()
+  prove blank.was_built_from(nothing) and is_tree(nothing)
+  prove every after: List<Entry> {
+    if is_tree(after) and scan.is_scan_of(after, "", everything, all_scanned) {
+      tree.differ_only_in(nothing, after, everything) and tree.is_found_in(found, after, everything)
+    }
+  } by {
+    prove every entry in after { everything.holds(entry.path) and is_at(entry.path, "") } by {
+      tree.well_formed_is_indexed(entry)
+    }
+  }
+
+  patched = patch.apply(blank, everything, found) catch e {
     match e {
       block.Malformed(_) | patch.Orphan(_) =>
         panic("a whole walk needs no block, and finds each folder")
@@ -57,24 +122,114 @@ fn start_over(top: io.Folder, last: Index) -> Refreshed {
 }
 
 fn reread(top: io.Folder, last: Index, changed: [List<u8>]) -> Refreshed {
-  places = widened(top, last, changed)
-  damaged = last.damaged_spans()
-  stale = Spans.of(damaged + places.flat_map(place => paths.spans_at(place)))
-
-  var scanned = List<Entry>()
-  for place in places {
-    invariant every entry in scanned { stale.holds(entry.path) }
-
-    scanned.append(scan.entries_at(top, place, stale))
+  claim every before: List<Entry> {
+    every after: List<Entry> {
+      if succeeds
+          and last.was_built_from(before)
+          and is_tree(before)
+          and is_tree(after)
+          and lists_every_change(changed, before, after)
+          and scan.has_seen(after) {
+        result.patched.file == index_of(after, last.stride)
+      }
+    }
   }
 
-  if not damaged.is_empty() { scanned.append(scan.entries_at(top, "", Spans.of(damaged))) }
-  found = in_order(scanned)
+  claim every before: List<Entry> {
+    if succeeds and last.was_built_from(before) and is_tree(before) and scan.has_seen_real_paths() {
+      holds_a_tree(result.patched, last.stride)
+    }
+  }
+
+  places = widened(top, last, changed)
+  damaged = last.damaged_spans()
+  stale = stale_paths(places, damaged)
+  found = read_stale(top, places, damaged, stale)
+  prove every before: List<Entry> {
+    every after: List<Entry> {
+      if is_tree(before) and is_tree(after) and lists_every_change(changed, before, after) {
+        tree.differ_only_in(before, after, stale)
+      }
+    }
+  } by {
+    prove every entry in before {
+      if is_listed(entry.path, changed) { is_listed(entry.path, places) }
+    } by {
+      stays_listed(entry, changed, places)
+    }
+
+    prove every entry in after {
+      if is_listed(entry.path, changed) { is_listed(entry.path, places) }
+    } by {
+      stays_listed(entry, changed, places)
+    }
+  }
+
   Refreshed {
     patched: patch.apply(last, stale, found),
     read_count: found.size,
     damaged_blocks: damaged.size,
   }
+}
+
+fn stale_paths(places: [List<u8>], damaged: [Span]) -> Spans {
+  proved require every span in damaged { span.from < span.to }
+  claim are_stale(result, places, damaged)
+
+  var all = copy damaged
+  for at, place in places {
+    invariant every span in all { span.from < span.to }
+    invariant every path: [u8] {
+      is_in_any(all, path) == (is_in_any(damaged, path) or is_listed(path, places[..at]))
+    }
+
+    all.append(paths.spans_at(place))
+  }
+
+  Spans.of(all)
+}
+
+// Returns all that the folder has at the stale paths, in order.
+fn read_stale(top: io.Folder, places: [List<u8>], damaged: [Span], stale: Spans) -> List<Entry> {
+  proved require (every span in damaged { span.from < span.to })
+    and are_stale(stale, places, damaged)
+  claim if succeeds {
+    are_in_order(result) and every entry in result { stale.holds(entry.path) }
+  }
+
+  claim if succeeds and scan.has_seen_real_paths() {
+    every entry in result { is_well_formed(entry) }
+  }
+
+  claim every after: List<Entry> {
+    if succeeds and is_tree(after) and scan.has_seen(after) {
+      tree.is_found_in(result, after, stale)
+    }
+  }
+
+  claim if succeeds and not damaged.is_empty() {
+    last scan.entries_at(_, place, wanted) returned last_scan
+      and place.is_empty()
+      and (every path: [u8] { wanted.holds(path) == is_in_any(damaged, path) })
+      and every entry in last_scan { has_path(result, entry.path) }
+  }
+
+  var scanned = List<Entry>()
+  for at, place in places {
+    invariant every entry in scanned { stale.holds(entry.path) }
+    invariant if scan.has_seen_real_paths() {
+      every entry in scanned { is_well_formed(entry) }
+    }
+
+    invariant every after: List<Entry> {
+      if scan.has_seen(after) { has_read(scanned, after, places[..at]) }
+    }
+
+    scanned.append(scan.entries_at(top, place, stale))
+  }
+
+  if not damaged.is_empty() { scanned.append(scan.entries_at(top, "", Spans.of(damaged))) }
+  in_order(scanned)
 }
 
 // Keeps one entry for each path.
@@ -92,11 +247,17 @@ fn in_order(take found: List<Entry>) -> List<Entry> {
 // change moves up to the highest place above it that isn't a folder both in the index and on the
 // disk. No place in the result is beneath another.
 fn widened(top: io.Folder, last: Index, changed: [List<u8>]) -> List<List<u8>> {
+  claim if succeeds { are_covered(changed, result) }
+
   listed = Set.of(changed)
   if listed.has("") { return [[]] }
 
   var places = Set<List<u8>>(), lasting_folders = Set<List<u8>>()
-  for place in changed {
+  for at, place in changed {
+    invariant every done in changed[..at] {
+      any wider in places { is_at(done, wider) }
+    }
+
     var highest = place[..]
     for above in paths.places_above(place) {
       if lasting_folders.has(above) { continue }

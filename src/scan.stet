@@ -6,6 +6,7 @@ import system
 import ./entries { Entry, Totals }
 import ./paths
 import ./spans { Spans }
+import ./tree
 
 // Each place above this one has to be a folder.
 pub fn is_folder(top: io.Folder, place: [u8]) -> Bool { top.stat(name_of(place))?.kind == :folder }
@@ -33,6 +34,27 @@ pub fn entries_at(top: io.Folder, place: [u8], wanted: Spans) -> List<Entry> {
 
   if place.is_empty() { return walk(top, "/", wanted) }
   walk(top.subfolder(name_of(place)), paths.folder_at(place), wanted)
+}
+
+// Each scan so far gave what it was asked for of this tree. That depends on the disk, so other
+// claims take it as a condition.
+pub spec fn has_seen(folder: [Entry]) -> Bool {
+  every entries_at(_, place, wanted) returned found { is_scan_of(folder, place, wanted, found) }
+}
+
+pub spec fn is_scan_of(folder: [Entry], place: [u8], wanted: Spans, found: [Entry]) -> Bool {
+  (every entry in found { tree.has_like(folder, entry) }) and every entry in folder {
+    if wanted.holds(entry.path) and paths.is_at(entry.path, place) {
+      entries.has_path(found, entry.path)
+    }
+  }
+}
+
+// A weaker condition, which holds even if the folder changes while it's read.
+pub spec fn has_seen_real_paths() -> Bool {
+  every entries_at(_, _, _) returned found {
+    every entry in found { entries.is_well_formed(entry) }
+  }
 }
 
 spec fn are_wanted(found: [Entry], wanted: Spans) -> Bool {

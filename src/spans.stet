@@ -1,5 +1,5 @@
 // A set of paths, such as all those that the last index may be wrong about.
-import ./paths { Span }
+import ./paths { Span, is_in_any }
 
 pub type Spans { sorted: List<Span> }
   claim are_apart(@sorted)
@@ -9,10 +9,6 @@ spec fn are_apart(spans: [Span]) -> Bool {
   every at, span in spans {
     span.from < span.to and every earlier in 0..at { spans[earlier].to < span.from }
   }
-}
-
-pub spec fn is_in_any(spans: [Span], path: [u8]) -> Bool {
-  any span in spans { span.from[..] <= path < span.to[..] }
 }
 
 // What `has` means.

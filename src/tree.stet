@@ -113,3 +113,45 @@ pub proof fn an_update_is_a_tree(now: [Entry], before: [Entry], stale: Spans, fo
 
   totals_are_right_from(0, now, stale)
 }
+
+// The tree has this entry, though if it's a folder the totals may differ.
+pub spec fn has_like(tree: [Entry], entry: Entry) -> Bool {
+  any other in tree { other == entry or differ_in_totals(other, entry) }
+}
+
+// `found` is all that the tree has at the stale paths.
+pub spec fn is_found_in(found: [Entry], tree: [Entry], stale: Spans) -> Bool {
+  (every entry in found { has_like(tree, entry) }) and every entry in tree {
+    if stale.holds(entry.path) { has_path(found, entry.path) }
+  }
+}
+
+pub spec fn differ_only_in(before: [Entry], after: [Entry], stale: Spans) -> Bool {
+  (every entry in before { stale.holds(entry.path) or has_like(after, entry) })
+    and every entry in after { stale.holds(entry.path) or has_like(before, entry) }
+}
+
+// If every change is at a stale path, the update is just what the folder now holds.
+pub proof fn a_complete_update(
+  now: [Entry],
+  before: [Entry],
+  after: [Entry],
+  stale: Spans,
+  found: [Entry],
+) {
+  require is_tree(now) and is_tree(after) and is_update(now, before, stale, found)
+  require is_found_in(found, after, stale) and differ_only_in(before, after, stale)
+  claim now == after
+
+  unfold is_update(now, before, stale, found)
+  prove every entry in now { has_like(after, entry) }
+  prove every entry in after { has_path(now, entry.path) } by { well_formed_is_indexed(entry) }
+  alike_in_order(now, after)
+  prove every at, entry in now { entry == after[at] } by {
+    alike_sums(now, after, entry.path, :bytes)
+    alike_sums(now, after, entry.path, :files)
+    alike_sums(now, after, entry.path, :folders)
+    unfold has_right_totals(entry, now)
+    unfold has_right_totals(after[at], after)
+  }
+}

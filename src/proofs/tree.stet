@@ -91,7 +91,7 @@ proof fn an_update_keeps_the_shape(now: [Entry], before: [Entry], stale: Spans, 
   }
 }
 
-proof fn well_formed_is_indexed(entry: Entry) {
+pub proof fn well_formed_is_indexed(entry: Entry) {
   require is_well_formed(entry)
   claim is_indexed(entry)
 
@@ -302,4 +302,32 @@ proof fn just_one_leads_there(folder: [u8], a: Entry, b: Entry, entry: Entry) {
 
   if a.path.size < b.path.size { paths.parent_is_nearest(a.path, b.path) }
   if b.path.size < a.path.size { paths.parent_is_nearest(b.path, a.path) }
+}
+
+// ## A folder has only one tree
+
+spec fn are_alike(a: [Entry], b: [Entry]) -> Bool {
+  a.size == b.size and every at, entry in a { entry == b[at] or differ_in_totals(entry, b[at]) }
+}
+
+proof fn alike_in_order(a: [Entry], b: [Entry]) {
+  require are_in_order(a) and are_in_order(b)
+  require (every entry in a { has_like(b, entry) }) and every entry in b { has_path(a, entry.path) }
+  decreases a.size
+  claim are_alike(a, b)
+
+  if a.size > 0 and b.size > 0 {
+    prove a[a.size - 1].path == b[b.size - 1].path
+    alike_in_order(a[..a.size - 1], b[..b.size - 1])
+  }
+}
+
+proof fn alike_sums(a: [Entry], b: [Entry], folder: [u8], measure: Measure) {
+  require are_alike(a, b)
+  decreases a.size
+  claim measure.beneath(folder, a) == measure.beneath(folder, b)
+
+  if a.size > 0 {
+    alike_sums(a[..a.size - 1], b[..b.size - 1], folder, measure)
+  }
 }

@@ -1,0 +1,25 @@
+// What's true between the stages of a refresh.
+part of refresh
+
+spec fn are_covered(changed: [List<u8>], places: [List<u8>]) -> Bool {
+  every place in changed {
+    any wider in places { wider.is_empty() or is_at(place, wider) }
+  }
+}
+
+proof fn stays_listed(entry: Entry, changed: [List<u8>], places: [List<u8>]) {
+  require is_well_formed(entry) and are_covered(changed, places) and is_listed(entry.path, changed)
+  claim is_listed(entry.path, places)
+}
+
+spec fn are_stale(stale: Spans, places: [List<u8>], damaged: [Span]) -> Bool {
+  every path: [u8] {
+    stale.holds(path) == (is_in_any(damaged, path) or is_listed(path, places))
+  }
+}
+
+spec fn has_read(scanned: [Entry], folder: [Entry], places: [List<u8>]) -> Bool {
+  (every entry in scanned { tree.has_like(folder, entry) }) and every entry in folder {
+    if is_listed(entry.path, places) { has_path(scanned, entry.path) }
+  }
+}
