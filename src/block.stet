@@ -63,6 +63,15 @@ pub spec fn Block.encodes(self, built: [Entry]) -> Bool {
     and every entry in built { is_well_formed(entry) and entry.path < @row.span.to }
 }
 
+pub proof fn Block.reads_back(self, built: [Entry]) {
+  require @encodes(built)
+  claim @contents() == built
+
+  prove built.size <= @bytes.size
+
+  unfold @contents()
+}
+
 pub proof fn Block.contents_fit_row(self) {
   claim are_in_order(@contents())
   claim every entry in @contents() { @row.span.from <= entry.path < @row.span.to }
@@ -96,7 +105,7 @@ fn Block.decoded(self) -> List<Entry>? {
   while not input.is_at_end() {
     invariant are_in_order(found)
     invariant found.size + input.rest.size <= @bytes.size
-    invariant format.last_path(found).size + input.rest.size <= @bytes.size
+    invariant found.is_empty() or found[found.size - 1].path.size + input.rest.size <= @bytes.size
     invariant every built: List<Entry> {
       if @encodes(built) {
         found.is_prefix_of(built) and @bytes == block_bytes(found) + input.rest
@@ -147,6 +156,10 @@ proof fn next_entry(found: [Entry], built: [Entry], rest: [u8]) {
 }
 
 fn read_entry(edit input: Cursor, previous: [u8]) -> Entry {
+  // The path fits in a list, so proofs can count on this returning.
+  require previous.size + input.rest.size <= 1 << 48
+  claim never panics
+  claim terminates
   claim if succeeds { input.rest.size < old input.rest.size }
   claim if succeeds {
     result.path.size + input.rest.size <= previous.size + old input.rest.size

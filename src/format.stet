@@ -1,7 +1,7 @@
 // FORMAT.md, as a definition for claims to use. None of it is compiled.
 import crc
 import leb128
-import ./entries { Details, Entry, Stride }
+import ./entries { Details, Entry, Stride, are_in_order }
 
 // The bytes that the old builder writes for these entries, once it has added up their totals.
 pub spec fn index_of(entries: [Entry], stride: Stride) -> [u8] {
@@ -9,6 +9,42 @@ pub spec fn index_of(entries: [Entry], stride: Stride) -> [u8] {
 
   blocks = blocks_of(entries, stride)
   header_of(blocks, stride) + body_of(blocks) + table_of(blocks)
+}
+
+// The file is that index, except that any of its blocks may be damaged. The damage has to change
+// the block's checksum, since no reader could tell otherwise.
+pub spec fn is_copy_of(file: [u8], entries: [Entry], stride: Stride) -> Bool {
+  opaque
+
+  blocks = blocks_of(entries, stride)
+  table_offset = 36 + body_of(blocks).size
+  file.size >= table_offset
+    and file[..36] == header_of(blocks, stride)
+    and file[table_offset..] == table_of(blocks)
+    and every at, block in blocks {
+      offset = 36 + body_of(blocks[..at]).size
+      bytes = block_bytes(block)
+      file.slice(offset, offset + bytes.size) is some(stored)
+        and (stored == bytes or crc.crc32_of(0, stored) != crc.crc32_of(0, bytes))
+    }
+}
+
+pub proof fn an_undamaged_index_is_a_copy(entries: [Entry], stride: Stride) {
+  claim is_copy_of(index_of(entries, stride), entries, stride)
+
+  blocks = blocks_of(entries, stride)
+  file = index_of(entries, stride)
+  unfold index_of(entries, stride)
+  prove header_of(blocks, stride).size == 36
+  prove every at, block in blocks {
+    offset = 36 + body_of(blocks[..at]).size
+    file.slice(offset, offset + block_bytes(block).size) == some(block_bytes(block))
+  } by {
+    index_grows_at_its_ends(blocks, at + 1)
+    prove blocks[..at + 1][..at] == blocks[..at]
+  }
+
+  unfold is_copy_of(file, entries, stride)
 }
 
 // ## Where blocks start
@@ -50,6 +86,30 @@ pub proof fn one_more_block(earlier: [Entry], block: [Entry], stride: Stride) {
   if block.size > 1 { one_more_block(earlier, most, stride) }
 }
 
+pub spec fn are_blocks_of(blocks: [List<Entry>], entries: [Entry], stride: Stride) -> Bool {
+  (every block in blocks {
+    is_one_block(block, stride)
+      and are_in_order(block)
+      and every entry in block { entries.has(entry) }
+  })
+    and (every entry in entries {
+      any block in blocks { block.has(entry) }
+    })
+    and every later, block in blocks {
+      every at in 0..later {
+        every entry in blocks[at] { entry.path < block[0].path }
+      }
+    }
+}
+
+pub proof fn blocks_divide_entries(entries: [Entry], stride: Stride) {
+  require are_in_order(entries)
+  decreases entries.size
+  claim are_blocks_of(blocks_of(entries, stride), entries, stride)
+
+  if entries.size > 0 { blocks_divide_entries(entries[..entries.size - 1], stride) }
+}
+
 // ## Blocks
 
 pub spec fn body_of(blocks: [List<Entry>]) -> [u8] {
@@ -58,6 +118,8 @@ pub spec fn body_of(blocks: [List<Entry>]) -> [u8] {
 }
 
 pub spec fn block_bytes(block: [Entry]) -> [u8] {
+  claim result.size >= block.size
+
   entry = block.last() else return []
   earlier = block[..block.size - 1]
   block_bytes(earlier) + entry_bytes(entry, last_path(earlier))
@@ -113,6 +175,19 @@ pub spec fn table_of(blocks: [List<Entry>]) -> [u8] {
   )
 }
 
+pub proof fn index_grows_at_its_ends(blocks: [List<Entry>], count: Int) {
+  require 0 <= count <= blocks.size
+  decreases blocks.size
+  claim body_of(blocks[..count]).is_prefix_of(body_of(blocks))
+  claim table_of(blocks[..count]).is_prefix_of(table_of(blocks))
+  claim count == blocks.size or table_of(blocks[..count]).size < table_of(blocks).size
+
+  if count < blocks.size {
+    index_grows_at_its_ends(blocks[..blocks.size - 1], count)
+    prove blocks[..blocks.size - 1][..count] == blocks[..count]
+  }
+}
+
 pub spec fn row_bytes(
   offset: Int,
   size: Int,
@@ -123,6 +198,7 @@ pub spec fn row_bytes(
   opaque
 
   require offset >= 0, size >= 0, entry_count >= 0
+  claim result.size > 0
 
   leb128.encoding(offset)
     + leb128.encoding(size)

@@ -1,12 +1,16 @@
 // Reads the header and the table of an index. FORMAT.md describes them.
 must not panic
 
+part proofs/index
+
 import crc
 import cursor { Cursor }
 import ./block { Block, Malformed, Row }
 import ./entries { Entry, Stride }
+import ./format { block_bytes, blocks_of, body_of, table_of }
 import ./paths { Span }
 import ./spans { Spans }
+import ./tree
 
 pub const magic = "FOLDIDX1"
 pub const header_size = 36
@@ -56,15 +60,16 @@ pub proof fn every_path_has_a_slot(slots: [Slot], path: [u8]) {
 // Each intact block is one that the old builder could have written, and holds just those of these
 // entries that are in its span. Any of the blocks may be damaged.
 pub spec fn Index.was_built_from(self, built: [Entry]) -> Bool {
-  every slot in @slots {
-    if slot is :intact(block) {
-      block.is_as_built(@stride)
-        and (every entry in block.contents() { built.has(entry) })
-        and every entry in built {
-          if block.row.span.from <= entry.path < block.row.span.to { block.contents().has(entry) }
-        }
+  every slot in @slots { slot.was_built_from(built, @stride) }
+}
+
+spec fn Slot.was_built_from(self, built: [Entry], stride: Stride) -> Bool {
+  :intact(block) = self else return true
+  block.is_as_built(stride)
+    and (every entry in block.contents() { built.has(entry) })
+    and every entry in built {
+      if block.row.span.from <= entry.path < block.row.span.to { block.contents().has(entry) }
     }
-  }
 }
 
 // An index of which nothing is known, so that refreshing it reads the whole folder.
@@ -76,18 +81,47 @@ pub fn Index.blank(stride: Stride) -> Index {
 pub fn Index.read(file: [u8]) -> Index {
   claim never panics
 
+  claim result.is_blank() or has_intact_table(file)
+
+  // Of the old builder's index, it keeps just blocks that are as they were written.
+  claim every built: List<Entry> {
+    every stride: Stride {
+      if tree.is_tree(built) and format.is_copy_of(file, built, stride) {
+        result.stride == stride and result.was_built_from(built)
+      }
+    }
+  }
+
   header = read_header(file) catch _ { return Index.blank(entries.default_stride) }
   rows = read_table(file, header) catch _ { return Index.blank(header.stride) }
   var slots = List<Slot>()
   for at, row in rows {
-    invariant slots.size == at and every done, slot in slots { slot.span() == rows[done].span }
+    invariant slots.size == at and every done, slot in slots { is_slot_for(slot, rows[done], file) }
 
     slots.push(
       if Block.checked(file, row) is some(block) { :intact(block) } else { :damaged(row.span) }
     )
   }
 
+  prove every built: List<Entry> {
+    if tree.is_tree(built) and format.is_copy_of(file, built, header.stride) {
+      every slot in slots { slot.was_built_from(built, header.stride) }
+    }
+  } by {
+    unfold format.is_copy_of(file, built, header.stride)
+    prove every at, slot in slots { slot.was_built_from(built, header.stride) } by {
+      slot_is_as_built(slot, at, rows, file, built, header.stride)
+    }
+  }
+
   Index { stride: header.stride, slots }
+}
+
+spec fn has_intact_table(file: [u8]) -> Bool {
+  file.size >= header_size
+    and file.load_le32(32) == crc.crc32_of(0, file[..32])
+    and file.load_le64(20) <= file.size
+    and file.load_le32(28) == crc.crc32_of(0, file[Int(file.load_le64(20))..])
 }
 
 // It's also true if the index had just one block, and that's damaged.
@@ -127,6 +161,18 @@ pub fn Index.has(self, path: [u8]) -> Bool {
 data Header { stride: Stride, block_count: u64, table_offset: Size, table_checksum: u32 }
 
 fn read_header(file: [u8]) -> Header {
+  claim every built: List<Entry> {
+    every stride: Stride {
+      if format.is_copy_of(file, built, stride) {
+        succeeds
+          and result.stride == stride
+          and result.table_offset == header_size + body_of(blocks_of(built, stride)).size
+      }
+    }
+  } by {
+    header_reads_back(file, built, stride)
+  }
+
   var input = cursor.new(file)
   if input.bytes(magic.size) != magic.bytes { fail Malformed {} }
   header = Header {
@@ -141,12 +187,12 @@ fn read_header(file: [u8]) -> Header {
 }
 
 fn read_table(file: [u8], header: Header) -> List<Row> {
-  claim if succeeds {
-    result.size > 0
-      and result[0].span.from == "/".bytes
-      and result[result.size - 1].span.to == "0".bytes
-      and (every row in result { row.span.from < row.span.to })
-      and every at in 1..result.size { result[at - 1].span.to == result[at].span.from }
+  claim if succeeds { are_chained(result) }
+  claim every built: List<Entry> {
+    blocks = blocks_of(built, header.stride)
+    if succeeds and has_table_for(file, header.table_offset, blocks) {
+      result.size == blocks.size and every at, row in result { is_row_for(row, blocks, at) }
+    }
   }
 
   bytes = file.slice(header.table_offset, file.size) else fail Malformed {}
@@ -156,10 +202,37 @@ fn read_table(file: [u8], header: Header) -> List<Row> {
   while not input.is_at_end() {
     invariant rows.is_empty() or rows[rows.size - 1].span.to == "0".bytes
     invariant every at in 1..rows.size { rows[at - 1].span.to == rows[at].span.from }
+    invariant every built: List<Entry> {
+      blocks = blocks_of(built, header.stride)
+      if has_table_for(file, header.table_offset, blocks) {
+        rows.size <= blocks.size
+          and bytes == table_of(blocks[..rows.size]) + input.rest
+          and every at, row in rows { is_row_for(row, blocks, at) }
+      }
+    }
 
+    spec rest = input.rest
     row = read_row(edit input)
+    prove every built: List<Entry> {
+      blocks = blocks_of(built, header.stride)
+      if has_table_for(file, header.table_offset, blocks) {
+        rows.size < blocks.size
+          and bytes == table_of(blocks[..rows.size + 1]) + input.rest
+          and is_row_for(row, blocks, rows.size)
+      }
+    } by {
+      next_row(blocks_of(built, header.stride), rows.size, row, rest, input.rest)
+    }
+
     if not rows.is_empty() { rows[rows.size - 1].span.to = row.span.from }
     rows.push(row)
+  }
+
+  prove every built: List<Entry> {
+    blocks = blocks_of(built, header.stride)
+    if has_table_for(file, header.table_offset, blocks) { rows.size == blocks.size }
+  } by {
+    format.index_grows_at_its_ends(blocks_of(built, header.stride), rows.size)
   }
 
   first = rows.first() else fail Malformed {}
@@ -170,6 +243,10 @@ fn read_table(file: [u8], header: Header) -> List<Row> {
 
 // Its span runs to the end, until another row follows.
 fn read_row(edit input: Cursor) -> Row {
+  claim if succeeds {
+    result.span.to == "0".bytes and was_read(result, old input.rest, input.rest)
+  }
+
   Row {
     offset: input.varint_size(),
     size: input.varint_size(),
