@@ -1,8 +1,9 @@
 // These tests run the real main on a simulated machine. The old builder can't see that machine's
 // disk, so test/commands.py tries it, and the check that needs it, on a real one.
+import file_details
 import server/scenarios {
-  CommandResult, check_all_or_nothing, check_concurrent, read_file, read_file_bytes, remove_file,
-  run_command, write_file,
+  CommandResult, check_all_or_nothing, check_concurrent, main_host, read_file, read_file_bytes,
+  remove_file, run_command, write_file,
 }
 
 fn with_tool(scene: fn()) {
@@ -72,6 +73,21 @@ test "two refreshes at once keep each other's changes" with scenarios {
   with_tool(() => {
     index_and_edit()
     check_concurrent(refresh_command("first"), refresh_command("second"), reads: [
+      "lookup . -i index",
+    ])
+  })
+}
+
+test "they also take turns if one names the index by a link" with scenarios {
+  with_tool(() => {
+    index_and_edit()
+    main_host().edit_disk((edit disk) => {
+      with Fs, Disk, FileInfo, FileControl = edit disk {
+        file_details.make_symlink("index", "link")
+      }
+    })
+
+    check_concurrent(refresh_command("first"), "refresh docs second -i link --no-check", reads: [
       "lookup . -i index",
     ])
   })

@@ -134,6 +134,26 @@ test "the totals add up even if the list leaves changes out" (
   expect held[1..].all(entry => held.any(other => other.path[..] == paths.parent(entry.path)))
 }
 
+// The proofs take it as a condition that each scan sees what's on the disk. This tries that.
+fn refresh_of(disk: [Entry], last: [u8], changed: [List<u8>]) {
+  tested claim scan.has_seen(disk) and scan.has_seen_real_paths()
+
+  _ = refreshed(last, changed)
+}
+
+test "each scan gives just what the disk has at the paths that are wanted" (
+  first: Steps,
+  then: Steps,
+  positions: Positions,
+  stride: SmallStride,
+) {
+  _ = take_steps(first)
+  var last = rebuilt(stride)
+  damage(edit last, positions)
+  changed = take_steps(then)
+  expect refresh_of(all_entries(), last, changed) succeeds
+}
+
 fn three_files() -> List<u8> {
   _ = take_steps([:write([:a, :a], 1, 0), :write([:a, :b], 2, 0), :write([:b, :a], 3, 0)])
   rebuilt(1)

@@ -1,6 +1,7 @@
 // Entries for the tests of several modules.
 import crc
 import ./entries { Amount, Entry, Totals }
+import ./tree as trees
 
 pub fn file(path: Str, size: Amount, modified: Int = 0) -> Entry {
   Entry { path: copy path.bytes, details: :file(size, modified) }
@@ -49,6 +50,9 @@ pub data Leaf { names: Names, size: u32, modified: Int }
 
 // The totals are added up in the slow and obvious way.
 pub fn tree_of(leaves: [Leaf]) -> List<Entry> {
+  // The proofs start from such a tree, and the tests find that the old builder writes this one.
+  tested claim trees.is_tree(result)
+
   var files = Map<Text, Leaf>(), folders = Set.of<Text>(["/"])
   for leaf in leaves {
     files["/{joined(leaf.names)}"] = leaf
