@@ -129,6 +129,9 @@ proof fn spans_hold_just(place: [u8], path: [u8]) {
 // From the highest down, without the top itself.
 pub fn places_above(place: [u8]) -> List<[u8]> {
   claim every folder in result { is_at(place, folder) }
+  claim every at in 1..place.size {
+    if place[at] == '/' { result.has(place[..at]) }
+  }
 
   var above = List<[u8]>()
   for at in 1..place.size {

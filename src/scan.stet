@@ -18,11 +18,12 @@ pub fn entries_at(top: io.Folder, place: [u8], wanted: Spans) -> List<Entry> {
 
   // A folder is read by one walk, which is told all that's wanted.
   claim if succeeds {
-    not (last io.Folder.stat returned some(stat) and stat.kind is :folder)
-      or (last walk(_, start, asked) returned found
-        and start == place + "/".bytes
-        and asked == wanted
-        and found == result)
+    last io.Folder.stat returned seen
+      and (seen?.kind != :folder
+        or (last walk(_, start, asked) returned found
+          and start == place + "/".bytes
+          and asked == wanted
+          and found == result))
   }
 
   stat = top.stat(name_of(place)) else return []
