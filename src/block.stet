@@ -66,10 +66,6 @@ pub spec fn Block.encodes(self, built: [Entry]) -> Bool {
 pub proof fn Block.reads_back(self, built: [Entry]) {
   require @encodes(built)
   claim @contents() == built
-
-  prove built.size <= @bytes.size
-
-  unfold @contents()
 }
 
 pub proof fn Block.contents_fit_row(self) {
@@ -149,10 +145,7 @@ proof fn next_entry(found: [Entry], built: [Entry], rest: [u8]) {
   claim found.size < built.size
     and entry_bytes(built[found.size], format.last_path(found)).is_prefix_of(rest)
 
-  prove found.size < built.size
-
   format.block_grows_at_its_end(built, found.size + 1)
-  prove built[..found.size + 1][..found.size] == found
 }
 
 fn read_entry(edit input: Cursor, previous: [u8]) -> Entry {

@@ -34,17 +34,12 @@ pub proof fn an_undamaged_index_is_a_copy(entries: [Entry], stride: Stride) {
 
   blocks = blocks_of(entries, stride)
   file = index_of(entries, stride)
-  unfold index_of(entries, stride)
-  prove header_of(blocks, stride).size == 36
   prove every at, block in blocks {
     offset = 36 + body_of(blocks[..at]).size
     file.slice(offset, offset + block_bytes(block).size) == some(block_bytes(block))
   } by {
     index_grows_at_its_ends(blocks, at + 1)
-    prove blocks[..at + 1][..at] == blocks[..at]
   }
-
-  unfold is_copy_of(file, entries, stride)
 }
 
 // ## Where blocks start
@@ -82,7 +77,6 @@ pub proof fn one_more_block(earlier: [Entry], block: [Entry], stride: Stride) {
   claim blocks_of(earlier + block, stride) == blocks_of(earlier, stride) + [block]
 
   most = block[..block.size - 1]
-  prove (earlier + block)[..earlier.size + most.size] == earlier + most
   if block.size > 1 { one_more_block(earlier, most, stride) }
 }
 
@@ -131,10 +125,7 @@ pub proof fn block_grows_at_its_end(block: [Entry], count: Int) {
   claim block_bytes(block[..count]).is_prefix_of(block_bytes(block))
   claim count == block.size or block_bytes(block[..count]).size < block_bytes(block).size
 
-  if count < block.size {
-    block_grows_at_its_end(block[..block.size - 1], count)
-    prove block[..block.size - 1][..count] == block[..count]
-  }
+  if count < block.size { block_grows_at_its_end(block[..block.size - 1], count) }
 }
 
 pub spec fn last_path(entries: [Entry]) -> [u8] {
@@ -182,10 +173,7 @@ pub proof fn index_grows_at_its_ends(blocks: [List<Entry>], count: Int) {
   claim table_of(blocks[..count]).is_prefix_of(table_of(blocks))
   claim count == blocks.size or table_of(blocks[..count]).size < table_of(blocks).size
 
-  if count < blocks.size {
-    index_grows_at_its_ends(blocks[..blocks.size - 1], count)
-    prove blocks[..blocks.size - 1][..count] == blocks[..count]
-  }
+  if count < blocks.size { index_grows_at_its_ends(blocks[..blocks.size - 1], count) }
 }
 
 pub spec fn row_bytes(

@@ -52,9 +52,6 @@ pub proof fn slots_are_in_order(slots: [Slot], at: Int, later: Int) {
 pub proof fn every_path_has_a_slot(slots: [Slot], path: [u8]) {
   require divide_all_paths(slots) and "/".bytes <= path < "0".bytes
   claim any slot in slots { slot.span().from[..] <= path < slot.span().to[..] }
-
-  at = slots.find_where(slot => path < slot.span().to[..]) else 0
-  prove slots[at].span().from[..] <= path < slots[at].span().to[..]
 }
 
 // Each intact block is one that the old builder could have written, and holds just those of these
@@ -80,7 +77,6 @@ pub fn Index.blank(stride: Stride) -> Index {
 // If the header or the table is damaged, no block can be found, so the result is blank.
 pub fn Index.read(file: [u8]) -> Index {
   claim never panics
-
   claim result.is_blank() or has_intact_table(file)
 
   // Of the old builder's index, it keeps just blocks that are as they were written.
@@ -108,7 +104,6 @@ pub fn Index.read(file: [u8]) -> Index {
       every slot in slots { slot.was_built_from(built, header.stride) }
     }
   } by {
-    unfold format.is_copy_of(file, built, header.stride)
     prove every at, slot in slots { slot.was_built_from(built, header.stride) } by {
       slot_is_as_built(slot, at, rows, file, built, header.stride)
     }
@@ -161,6 +156,13 @@ pub fn Index.has(self, path: [u8]) -> Bool {
 data Header { stride: Stride, block_count: u64, table_offset: Size, table_checksum: u32 }
 
 fn read_header(file: [u8]) -> Header {
+  claim if succeeds {
+    file.size >= header_size
+      and file.load_le32(32) == crc.crc32_of(0, file[..32])
+      and file.load_le64(20) == result.table_offset
+      and file.load_le32(28) == result.table_checksum
+  }
+
   claim every built: List<Entry> {
     every stride: Stride {
       if format.is_copy_of(file, built, stride) {
@@ -188,6 +190,11 @@ fn read_header(file: [u8]) -> Header {
 
 fn read_table(file: [u8], header: Header) -> List<Row> {
   claim if succeeds { are_chained(result) }
+  claim if succeeds {
+    header.table_offset <= file.size
+      and crc.crc32_of(0, file[header.table_offset..]) == header.table_checksum
+  }
+
   claim every built: List<Entry> {
     blocks = blocks_of(built, header.stride)
     if succeeds and has_table_for(file, header.table_offset, blocks) {
@@ -201,7 +208,6 @@ fn read_table(file: [u8], header: Header) -> List<Row> {
   var input = cursor.new(bytes), rows = List<Row>()
   while not input.is_at_end() {
     invariant rows.is_empty() or rows[rows.size - 1].span.to == "0".bytes
-    invariant every at in 1..rows.size { rows[at - 1].span.to == rows[at].span.from }
     invariant every built: List<Entry> {
       blocks = blocks_of(built, header.stride)
       if has_table_for(file, header.table_offset, blocks) {

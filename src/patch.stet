@@ -132,7 +132,6 @@ fn open_slots(
     }
 
     was = if slot is :intact(block) { block.entries() } else { List<Entry>() }
-    proof if slot is :intact(block) { block.contents_fit_row() }
     start = entries.size
     merge(was, within(found, slot.span()), stale, edit entries, edit removed)
     parts.push(:opened(slot, was, start, entries.size))
@@ -253,11 +252,7 @@ fn pieces_of(parts: [Part], entries: [Entry]) -> List<Piece> {
   claim every piece in result { is_from(piece, parts) }
 
   var pieces = List<Piece>()
-  for at, part in parts {
-    invariant held_by(pieces) == joined(parts[..at], entries)
-    invariant every piece in pieces { is_from(piece, parts) }
-
-    prove parts[..at + 1][..at] == parts[..at]
+  for part in parts {
     match part {
       :closed(block) => pieces.push(:unchanged(block))
       :opened(slot, was, start, end) => if slot is :intact(block)
@@ -292,7 +287,6 @@ fn write(take writer: Writer, pieces: [Piece], edit work: Work) -> List<u8> {
       writer.is_ready_for(pieces[at].contents()[0].path)
     }
 
-    prove pieces[..at + 1][..at] == pieces[..at]
     proof if piece is :unchanged(block) { block.contents_fit_row() }
     proof if pieces.get(at + 1) is some(:unchanged(block)) { block.contents_fit_row() }
     match piece {

@@ -40,20 +40,12 @@ pub spec fn is_in_any(spans: [Span], path: [u8]) -> Bool {
 pub proof fn prefix_comes_first(prefix: [u8], path: [u8]) {
   require prefix.is_prefix_of(path)
   claim prefix <= path
-
-  less_past(path, prefix, prefix.size)
 }
 
 // All that's beneath a folder is together.
 pub proof fn prefix_has_no_gaps(prefix: [u8], path: [u8], later: [u8]) {
   require prefix <= path <= later and prefix.is_prefix_of(later)
   claim prefix.is_prefix_of(path)
-
-  same = range_list(0, min(prefix.size, path.size)).find_where(at => prefix[at] != path[at])
-    else min(prefix.size, path.size)
-  prove prefix[..same] == path[..same]
-  less_past(path, prefix, same)
-  less_past(later, path, same)
 }
 
 // The folder at this place, and all that's beneath it. '0' is the byte after '/'.
@@ -80,8 +72,6 @@ pub proof fn parent_is_nearest(folder: [u8], path: [u8]) {
   require folder.is_prefix_of(path) and folder.size < path.size
   require folder.is_empty() or folder[folder.size - 1] == '/'
   claim folder.is_prefix_of(parent(path))
-
-  prove folder.size <= parent(path).size
 }
 
 // All up to the last slash.
@@ -108,21 +98,11 @@ proof fn spans_hold_just(place: [u8], path: [u8]) {
   claim (place <= path < place + [0]) == (path == place)
   claim (place + ['/'] <= path < place + ['0']) == (place + ['/']).is_prefix_of(path)
 
-  prefix_comes_first(place, place + ['/'])
   if place <= path < place + [0] { prefix_has_no_gaps(place, path, place + [0]) }
   if place <= path < place + ['0'] { prefix_has_no_gaps(place, path, place + ['0']) }
-  if (place + ['/']).is_prefix_of(path) { prefix_comes_first(place + ['/'], path) }
   if place.is_prefix_of(path) {
     less_past(path, place + [0], place.size)
-    less_past(path, place + ['/'], place.size)
     less_past(path, place + ['0'], place.size)
-    if path.size > place.size and path[place.size] == 0 {
-      less_past(path, place + [0], place.size + 1)
-    }
-
-    if path.size > place.size and path[place.size] == '0' {
-      less_past(path, place + ['0'], place.size + 1)
-    }
   }
 }
 

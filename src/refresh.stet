@@ -178,7 +178,6 @@ fn stale_paths(places: [List<u8>], damaged: [Span]) -> Spans {
 
   var all = copy damaged
   for at, place in places {
-    invariant every span in all { span.from < span.to }
     invariant every path: [u8] {
       is_in_any(all, path) == (is_in_any(damaged, path) or is_listed(path, places[..at]))
     }
@@ -216,7 +215,6 @@ fn read_stale(top: io.Folder, places: [List<u8>], damaged: [Span], stale: Spans)
 
   var scanned = List<Entry>()
   for at, place in places {
-    invariant every entry in scanned { stale.holds(entry.path) }
     invariant if scan.has_seen_real_paths() {
       every entry in scanned { is_well_formed(entry) }
     }

@@ -69,12 +69,7 @@ fn walk(folder: io.Folder, start: [u8], wanted: Spans) -> List<Entry> {
 
   var found = List<Entry>()
   if wanted.has(start) { found.push(folder_entry(start)) }
-  file_trees.walk_in(folder, visited => {
-    invariant are_wanted(found, wanted)
-    invariant if wanted.holds(start) { found.size > 0 and found[0].path[..] == start }
-
-    visit(visited, start, wanted, edit found)
-  })
+  file_trees.walk_in(folder, visited => visit(visited, start, wanted, edit found))
 
   found
 }

@@ -27,9 +27,6 @@ pub spec fn Spans.reaches(self, folder: [u8]) -> Bool {
 pub proof fn Spans.reaches_upward(self, folder: [u8], path: [u8]) {
   require folder.is_prefix_of(path) and path.size <= 1 << 48
   claim if @holds(path) or @reaches(path) { @reaches(folder) }
-
-  unfold @reaches(path)
-  unfold @reaches(folder)
 }
 
 // The spans may overlap, and come in any order.
@@ -39,10 +36,8 @@ pub fn Spans.of(take spans: List<Span>) -> Spans {
 
   spans.sort_by(span => span.from[..])
   spec given = spans
-  prove every path: [u8] { is_in_any(given, path) == is_in_any(old spans, path) }
   var sorted = List<Span>()
   for at, span in take spans {
-    invariant are_apart(sorted)
     invariant sorted.is_empty() or (at > 0 and sorted[sorted.size - 1].from <= given[at - 1].from)
     invariant every path: [u8] {
       if is_in_any(sorted, path) { is_in_any(given, path) }
@@ -74,15 +69,15 @@ pub fn Spans.touches(self, folder: [u8]) -> Bool {
   claim if @holds(folder) { result }
 
   span = @first_ending_after(folder) else return false
-  prove if span.from[..] <= folder { @holds(folder) }
-  prove @holds(span.from)
+
+  // If the answer is yes, it's because of the folder itself or the span's first path.
+  prove @holds(span.from) and if span.from[..] <= folder { @holds(folder) }
   prove every path: [u8] {
     if folder.is_prefix_of(path) and @holds(path) {
       span.from[..] <= folder or folder.is_prefix_of(span.from)
     }
   } by {
     paths.prefix_comes_first(folder, path)
-    if folder < span.from[..] { paths.prefix_has_no_gaps(folder, span.from, path) }
   }
 
   span.from[..] <= folder or span.from.starts_with(folder)

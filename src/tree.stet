@@ -143,15 +143,12 @@ pub proof fn a_complete_update(
   require is_found_in(found, after, stale) and differ_only_in(before, after, stale)
   claim now == after
 
-  unfold is_update(now, before, stale, found)
-  prove every entry in now { has_like(after, entry) }
   prove every entry in after { has_path(now, entry.path) } by { well_formed_is_indexed(entry) }
+
   alike_in_order(now, after)
   prove every at, entry in now { entry == after[at] } by {
     alike_sums(now, after, entry.path, :bytes)
     alike_sums(now, after, entry.path, :files)
     alike_sums(now, after, entry.path, :folders)
-    unfold has_right_totals(entry, now)
-    unfold has_right_totals(after[at], after)
   }
 }

@@ -80,8 +80,6 @@ pub fn through_lookups(patched: Patched) {
 
   leftovers = OldIndexer.look_up(patched.file, patched.removed)
   for at, path in patched.removed {
-    invariant every done in 0..at { leftovers.get(done) is some(none) }
-
     if leftovers[at] is not none { fail Mismatch.wrong_lookup(path) }
   }
 }

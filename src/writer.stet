@@ -97,7 +97,6 @@ pub fn Writer.add_all(edit self, entries: [Entry]) {
   claim if is_ready { @is_open() }
 
   for at, entry in entries {
-    invariant @stride == old @stride and @entries == old @entries + entries[..at]
     invariant if is_ready {
       if at == 0 { @is_ready_for(entries[0].path) } else { @is_open() }
     }
@@ -133,7 +132,6 @@ pub fn Writer.reuse(edit self, block: Block, next_path: [u8]?) -> Size? {
   @add_row(offset, row.entry_count, row.checksum, row.span.from)
   @entries = proof_only(@entries + block.contents())
   proof if (old self).is_ready_for(block.row.span.from) and block.is_as_built(@stride) {
-    block.contents_fit_row()
     format.one_more_block(old @entries, block.contents(), @stride)
   }
 

@@ -58,10 +58,7 @@ proof fn next_row(blocks: [List<Entry>], at: Int, row: Row, input: [u8], rest: [
   claim at < blocks.size and table_of(blocks) == table_of(blocks[..at + 1]) + rest
   claim is_row_for(row, blocks, at)
 
-  prove at < blocks.size
-
   format.index_grows_at_its_ends(blocks, at + 1)
-  prove blocks[..at + 1][..at] == blocks[..at]
   bytes = block_bytes(blocks[at])
   first_path: List<u8> = if blocks[at].is_empty() { [] } else { blocks[at][0].path }
   written = Row {
@@ -73,7 +70,6 @@ proof fn next_row(blocks: [List<Entry>], at: Int, row: Row, input: [u8], rest: [
   }
 
   prove table_of(blocks[..at + 1]) == table_of(blocks[..at]) + stored_row(written)
-  prove stored_row(written).is_prefix_of(input)
 }
 
 // ## The slots
@@ -104,20 +100,11 @@ proof fn slot_is_as_built(
   claim slot.was_built_from(built, stride)
 
   if slot is :intact(block) {
-    unfold format.is_copy_of(file, built, stride)
-    prove block.bytes == block_bytes(blocks[at])
     format.blocks_divide_entries(built, stride)
     prove every entry in built { tree.is_indexed(entry) } by { tree.well_formed_is_indexed(entry) }
-    prove is_row_for(rows[at], blocks, at) and blocks[at].size > 0
-    if at + 1 < rows.size {
-      prove is_row_for(rows[at + 1], blocks, at + 1) and blocks[at + 1].size > 0
-      prove block.row.span.to == blocks[at + 1][0].path
-    } else {
-      prove block.row.span.to == "0".bytes
-    }
+    if at + 1 < rows.size { prove block.row.span.to == blocks[at + 1][0].path }
 
     prove every entry in blocks[at] { built.has(entry) }
-    prove every entry in blocks[at] { entry.path < block.row.span.to }
     block.reads_back(blocks[at])
     prove every other in 0..blocks.size {
       every entry in blocks[other] {

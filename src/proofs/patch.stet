@@ -23,15 +23,12 @@ proof fn beneath_one_folder(span: Span, folder: [u8], stale: Spans) {
   claim is_untouched(span, stale)
 
   paths.prefix_comes_first(folder, span.from)
+
+  // Both ends of the span are beneath the folder, so each path between them is too.
   prove every path: [u8] {
-    if span.from[..] <= path < span.to[..] {
-      not stale.holds(path) and not stale.reaches(path) and not stale.reaches(paths.parent(path))
-    }
+    if span.from[..] <= path < span.to[..] { folder.is_prefix_of(path) }
   } by {
     paths.prefix_has_no_gaps(folder, path, span.to)
-    stale.reaches_upward(folder, path)
-    if not folder.is_empty() { paths.parent_is_nearest(folder, path) }
-    stale.reaches_upward(folder, paths.parent(path))
   }
 }
 
@@ -147,22 +144,9 @@ proof fn one_more_part(
 
   claim are_opened(parts + [part], slots, stale, found, entries + added)
 
-  unfold are_opened(parts, slots, stale, found, entries)
-  prove every at in 0..parts.size { slots[at].span().to <= slot.span().from } by {
-    index.slots_are_in_order(slots, at, parts.size)
-  }
+  prove every at in 0..parts.size { slots[at].span().to <= slot.span().from }
 
-  prove every entry in entries { entry.path < slot.span().from }
   prove are_in_order(entries + added)
-  prove every at, earlier in parts {
-    is_part_for(earlier, slots[at], stale, found, entries + added)
-  } by {
-    unfold is_part_for(earlier, slots[at], stale, found, entries)
-    unfold is_part_for(earlier, slots[at], stale, found, entries + added)
-  }
-
-  prove is_part_for(part, slot, stale, found, entries + added)
-  unfold are_opened(parts + [part], slots, stale, found, entries + added)
 }
 
 // ## The whole index
@@ -251,14 +235,6 @@ proof fn parts_make_a_whole(
 
   unfold are_opened(parts, last.slots, stale, found, merged)
   prove are_in_order(entries)
-  prove every at, part in parts {
-    is_within(part, entries)
-      and (if part.block() is some(block) { last.slots.has(:intact(block)) })
-      and fits(part.contents(entries), last.slots[at].span())
-  } by {
-    unfold is_part_for(part, last.slots[at], stale, found, merged)
-    if part is :closed(block) { block.contents_fit_row() }
-  }
 
   joined_is_in_order(parts, last.slots, entries)
   joined_has_each_part(parts, entries)
@@ -366,10 +342,7 @@ proof fn whole_is_redone(
       }
     }
   } by {
-    unfold are_opened(parts, last.slots, stale, found, merged)
     unfold is_part_for(part, last.slots[at], stale, found, merged)
-    unfold is_untouched(last.slots[at].span(), stale)
-    if part is :closed(block) { block.contents_fit_row() }
   }
 
   prove every entry in whole {
@@ -380,16 +353,9 @@ proof fn whole_is_redone(
     if at > 0 { index.slots_are_in_order(last.slots, 0, at) }
   }
 
-  prove every entry in merged { entry.path.size > 0 } by {
-    unfold are_opened(parts, last.slots, stale, found, merged)
-  }
+  prove every entry in merged { entry.path.size > 0 }
 
   prove every entry in merged { has_path(whole, entry.path) }
-  prove every at, entry in entries {
-    if stale.reaches(paths.parent(entry.path)) { tree.has_parent(entry, whole) }
-  } by {
-    prove entry.path == merged[at].path
-  }
 
   prove every at, entry in entries {
     if entry.details is :folder(held) and stale.reaches(entry.path) {
@@ -400,8 +366,6 @@ proof fn whole_is_redone(
       tree.adds_up_in_whole(held, entry.path, at, entries, whole)
     }
   }
-
-  unfold tree.stale_folders_are_redone(whole, stale)
 }
 
 // ## The pieces

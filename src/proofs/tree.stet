@@ -15,7 +15,6 @@ proof fn same_members_same_sum(a: [Entry], b: [Entry], amount: fn(Entry) -> Int)
       same_members_same_sum(a, b[..b.size - 1], amount)
     } else {
       if a.size > 0 and b.size > 0 {
-        prove a[a.size - 1] == b[b.size - 1]
         same_members_same_sum(a[..a.size - 1], b[..b.size - 1], amount)
       }
     }
@@ -45,11 +44,6 @@ pub proof fn adds_up_in_whole(
   claim totals.adds_up(held, folder, whole)
 
   later = some_entries[at + 1..]
-  prove every entry in whole {
-    if paths.parent(entry.path) == folder { later.has(entry) }
-  } by {
-    paths.prefix_comes_first(folder, entry.path)
-  }
 
   same_members_same_sum(later, whole, entry => if paths.parent(entry.path) == folder {
     totals.bytes_of(entry)
@@ -79,24 +73,17 @@ proof fn an_update_keeps_the_shape(now: [Entry], before: [Entry], stale: Spans, 
   require every entry in found { is_well_formed(entry) and stale.holds(entry.path) }
   claim has_tree_shape(now)
 
-  unfold is_update(now, before, stale, found)
-  unfold stale_folders_are_redone(now, stale)
-  prove every entry in now { is_well_formed(entry) }
-  prove every was in before { is_indexed(was) } by { well_formed_is_indexed(was) }
+  prove every was in before { is_indexed(was) }
+
+  // If its parent isn't stale, both it and the parent were kept from before.
   prove every entry in now { has_parent(entry, now) } by {
-    parent = paths.parent(entry.path)
-    stale.reaches_upward(parent, entry.path)
-    stale.reaches_upward(parent, parent)
-    prove if not stale.reaches(parent) { has_parent(entry, before) }
+    stale.reaches_upward(paths.parent(entry.path), entry.path)
   }
 }
 
 pub proof fn well_formed_is_indexed(entry: Entry) {
   require is_well_formed(entry)
   claim is_indexed(entry)
-
-  paths.prefix_comes_first("/".bytes, entry.path)
-  less_past(entry.path, "0".bytes, 0)
 }
 
 proof fn untouched_totals_stand(
@@ -111,19 +98,10 @@ proof fn untouched_totals_stand(
   require now.has(folder) and not stale.reaches(folder.path)
   claim has_right_totals(folder, now)
 
-  unfold is_update(now, before, stale, found)
-  prove every entry in now {
-    if folder.path.is_prefix_of(entry.path) { before.has(entry) }
-  } by {
-    stale.reaches_upward(folder.path, entry.path)
-  }
-
   prove every was in before {
     if folder.path.is_prefix_of(was.path) { now.has(was) }
   } by {
     stale.reaches_upward(folder.path, was.path)
-    well_formed_is_indexed(was)
-    prove has_path(now, was.path)
   }
 
   prove every measure: Measure {
@@ -135,10 +113,6 @@ proof fn untouched_totals_stand(
       0
     })
   }
-
-  prove before.has(folder)
-  unfold has_right_totals(folder, before)
-  unfold has_right_totals(folder, now)
 }
 
 // ## Stale folders
@@ -154,11 +128,9 @@ proof fn totals_are_right_from(from: Int, now: [Entry], stale: Spans) {
   totals_are_right_from(from + 1, now, stale)
   folder = now[from]
   if folder.details is :folder(held) and stale.reaches(folder.path) {
-    unfold stale_folders_are_redone(now, stale)
-    prove every at, child in now {
+    // Its children come later, so they're settled already.
+    prove every child in now {
       if paths.parent(child.path) == folder.path { has_right_totals(child, now) }
-    } by {
-      paths.prefix_comes_first(folder.path, child.path)
     }
 
     prove every measure: Measure {
@@ -168,8 +140,6 @@ proof fn totals_are_right_from(from: Int, now: [Entry], stale: Spans) {
       children_cover_all(folder.path, now, measure)
     }
   }
-
-  unfold has_right_totals(folder, now)
 }
 
 // What a child brings to the folder that holds it.
@@ -190,11 +160,7 @@ proof fn children_add_up(held: Totals, folder: [u8], tree: [Entry], measure: Mea
     if paths.parent(child.path) == folder and child.details is :folder(inner) {
       measure.in_totals(inner) == measure.beneath(child.path, tree)
     }
-  } by {
-    unfold has_right_totals(child, tree)
   }
-
-  cases measure
 }
 
 // The child is directly in the folder, and the entry is that child or is beneath it.
@@ -233,8 +199,6 @@ proof fn children_cover_all(folder: [u8], tree: [Entry], measure: Measure) {
     entry => if is_beneath(entry, folder) { measure.of(entry) } else { 0 },
     child => measure.through(child, folder, tree),
   )
-
-  unfold measure.beneath(folder, tree)
 }
 
 proof fn counted_through(folder: [u8], at: Int, tree: [Entry], measure: Measure) {
@@ -251,9 +215,6 @@ proof fn counted_through(folder: [u8], at: Int, tree: [Entry], measure: Measure)
       entry => measure.share(folder, child, entry),
       entry => if is_beneath(entry, child.path) { measure.of(entry) } else { 0 },
     )
-    unfold measure.beneath(child.path, tree)
-  } else {
-    sum_differs_at(tree, at, entry => measure.share(folder, child, entry), _ => 0)
   }
 }
 
@@ -271,10 +232,6 @@ proof fn counted_once(folder: [u8], entry: Entry, tree: [Entry], measure: Measur
     prove every other, child in tree { other == at or not leads_to(folder, child, entry) } by {
       just_one_leads_there(folder, tree[at], child, entry)
     }
-
-    sum_differs_at(tree, at, child => measure.share(folder, child, entry), _ => 0)
-  } else {
-    prove every child in tree { not leads_to(folder, child, entry) }
   }
 }
 
@@ -284,14 +241,9 @@ proof fn a_child_leads_there(folder: [u8], entry: Entry, tree: [Entry]) {
   decreases entry.path.size
   claim any child in tree { leads_to(folder, child, entry) }
 
-  paths.parent_is_nearest(folder, entry.path)
   if paths.parent(entry.path) == folder { return }
-  prove has_path(tree, paths.parent(entry.path))
   if tree.first_where(other => other.path[..] == paths.parent(entry.path)) is some(parent) {
     a_child_leads_there(folder, parent, tree)
-    prove every child in tree {
-      if leads_to(folder, child, parent) { leads_to(folder, child, entry) }
-    }
   }
 }
 
@@ -299,9 +251,6 @@ proof fn just_one_leads_there(folder: [u8], a: Entry, b: Entry, entry: Entry) {
   require is_well_formed(a) and is_well_formed(b)
   require leads_to(folder, a, entry) and leads_to(folder, b, entry)
   claim a.path == b.path
-
-  if a.path.size < b.path.size { paths.parent_is_nearest(a.path, b.path) }
-  if b.path.size < a.path.size { paths.parent_is_nearest(b.path, a.path) }
 }
 
 // ## A folder has only one tree
@@ -316,10 +265,7 @@ proof fn alike_in_order(a: [Entry], b: [Entry]) {
   decreases a.size
   claim are_alike(a, b)
 
-  if a.size > 0 and b.size > 0 {
-    prove a[a.size - 1].path == b[b.size - 1].path
-    alike_in_order(a[..a.size - 1], b[..b.size - 1])
-  }
+  if a.size > 0 and b.size > 0 { alike_in_order(a[..a.size - 1], b[..b.size - 1]) }
 }
 
 proof fn alike_sums(a: [Entry], b: [Entry], folder: [u8], measure: Measure) {
