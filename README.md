@@ -42,26 +42,47 @@ most of the files is slower than a rebuild.
 | totals | Redoes each stale folder's totals from what's directly in it |
 | writer | Copies the blocks that are still right to their new offsets, and encodes the rest |
 | verify, old_indexer | Check the result with the C code, which runs in a sandbox and can only read |
+| format, tree, proofs/ | Aren't compiled. They define an index's bytes and right totals for the claims, and hold the longer proofs |
 
 ## How sure it is
-**Proved**
-- A stored block is accepted exactly when it matches the checksum that it's given, and changing any
-  one of its bytes is always caught. Taking that checksum from the table, and reading a refused
-  block's paths from the folder, are only tested.
-- A folder whose totals are redone gets the exact sum of the bytes, files and folders of the entries
-  directly in it, and that step changes nothing else. Choosing those folders and gathering their
-  entries are only tested, and so it's only tested that every total in the index is right.
+**Proved, with or without `--no-check`.** If a refresh succeeds:
+- Given a complete list, the new index has the bytes that FORMAT.md gives for the folder.
+- Whatever the list leaves out, each folder's totals are the sum of all that's beneath it in the
+  index, and no entry is left without its folder.
+- Both hold whichever blocks are damaged. A block is accepted exactly when it matches its checksum,
+  and changing any one of its bytes is always caught. The folder is scanned for every path that a
+  refused block could have held, and no path that the scan finds is dropped.
+
+The first two have these conditions:
+- The last index followed FORMAT.md and had right totals, as a refresh's own result does. Any damage
+  to a block changed its checksum. A header or a table that fails its checksum is never used.
+- Each scan reported what's really in the folder, or for the totals, just well-formed paths. It's
+  proved that each step of a walk adds a wanted entry and skips no folder that could hold one. That
+  the scans match the disk is only tested.
+- A *complete* list names each path that changed, or a folder above it. That it may leave out the
+  folders that were made or removed above a listed path is only tested, and so is parsing the list.
+
+They stop at the bytes that are handed over to be saved. They don't say that a refresh succeeds, or
+that it reuses any block. That the C builder follows FORMAT.md is only tested.
+
+**Also proved**
+- Only one file is updated, and only after the system has said that it's outside the folder, with
+  links followed. That the answer is right for each kind of link is only tested, and a link that's
+  changed between the question and the save isn't noticed.
 - No bytes can make the Stet code that decodes an index or a change list panic.
 
 **Checked on every refresh,** unless you pass `--no-check`: the new index equals the old builder's
 byte for byte, and the old lookups find each entry of the opened blocks and none that was removed.
-It's proved that the function which makes the index can't return one that skipped either check.
+It's proved that the function which makes the index returns one only if the old builder, run on that
+folder with that stride, wrote the same bytes, and the old lookups gave each of those entries' exact
+details and nothing for each removed path. Entries of closed blocks aren't looked up.
 
 **Only tested**
-- A complete list gives the old builder's bytes, whichever blocks are damaged, and the totals add up
-  even if the list is incomplete. The tests make random changes on simulated and real disks.
+- The built program succeeds and gives the C builder's bytes, after random changes and damage on
+  simulated and real disks. A small change reuses most blocks.
 - A kill, a power cut or a failing disk leaves the last index or the new one, and two refreshes at
-  once keep each other's changes.
+  once keep each other's changes, even if one names the index by a link.
+- Nothing in the folder changes, even if `--index` is a link or goes through one.
 - No link inside the folder is followed.
 - The C builder writes what FORMAT.md says, and its lookups find every entry and notice damage.
 
