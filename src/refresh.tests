@@ -214,3 +214,10 @@ test "listing the top reads everything once, and still reuses what's the same" {
     and result.read_count == 6
     and result.patched.work.reused_blocks == 6
 }
+
+test "on a disk that ignores case, a file that's renamed to capitals isn't kept under both names" {
+  Fs.ignores_case = true
+  last = three_files()
+  io.rename("docs/a/b", "docs/a/B")
+  expect refreshed(last, ["/a/b".bytes, "/a/B".bytes]).patched.file == rebuilt(1)
+}
