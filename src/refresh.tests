@@ -221,3 +221,55 @@ test "on a disk that ignores case, a file that's renamed to capitals isn't kept 
   io.rename("docs/a/b", "docs/a/B")
   expect refreshed(last, ["/a/b".bytes, "/a/B".bytes]).patched.file == rebuilt(1)
 }
+
+// It's in capitals, or else its accent is a character of its own.
+fn respelled(name: Str) -> Text {
+  if name.is_ascii() { name.upper_ascii() } else { name.replace("é", "e\u{301}") }
+}
+
+// Gives some files and folders another spelling, and returns both paths of each.
+fn respell(positions: [u16]) -> List<List<u8>> {
+  var changed = List<List<u8>>()
+  for position in positions {
+    entries = all_entries()
+    path = entries[Int(position) % entries.size].path.utf8_lossy()
+    (folder, some(name)) = path.trim_suffix("/").cut_last('/') else continue
+    (from, to) = ("{folder}/{name}", "{folder}/{respelled(name)}")
+    io.rename(system.any_path("docs{from}"), system.any_path("docs{to}"), durable: false)
+    changed += [from.into_bytes(), to.into_bytes()]
+  }
+
+  changed
+}
+
+test "where a name has several spellings, the index has just the one that its folder lists" (
+  first: Steps,
+  renamed: Positions,
+  then: Steps,
+  positions: Positions,
+  stride: SmallStride,
+) {
+  Fs.ignores_case = true
+  _ = take_steps(first)
+  var last = rebuilt(stride)
+  damage(edit last, positions)
+  changed = respell(renamed) + take_steps(then)
+  expect refresh_of(all_entries(), last, changed) succeeds
+  expect refreshed(last, changed).patched.file == rebuilt(stride)
+}
+
+test "a change is found even if the list spells its path in another way that the disk accepts" (
+  first: Steps,
+  names: Names,
+  depth: u8,
+  stride: SmallStride,
+) {
+  Fs.ignores_case = true
+  _ = take_steps(first + [Step.write(names, 1, 0)])
+  last = rebuilt(stride)
+  _ = take_steps([:write(names, 2, 0)])
+  var listed = names.map(name => "{name.text}")
+  at = Int(depth) % listed.size
+  listed[at] = respelled(listed[at])
+  expect refreshed(last, ["/{listed.join("/")}".into_bytes()]).patched.file == rebuilt(stride)
+}
