@@ -22,6 +22,8 @@
   has to be listed under each.
 - A change that keeps a file's size and its time, to the second, doesn't change the index.
 - A list needn't name the folders above a listed path, even if they were made or removed.
+- The index spells each name as its folder lists it. If the disk finds a listed path by another
+  spelling, as a Mac's does after a rename to capitals, the folder with that name is read again.
 - Empty lines in a list are skipped, but nothing is trimmed, not even a carriage return. An absolute
   path, or one with `..` in it, is refused, and then none of the list is applied.
 - A folder that has to be read and can't be is a failure. It's never taken to be empty.

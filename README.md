@@ -37,7 +37,7 @@ most of the files is slower than a rebuild.
 | File in src/ | Its part |
 |-|-|
 | index, block | Read the last index, and set aside the blocks that fail their checksums |
-| refresh, scan | Work out which paths are stale, and read just those from the folder |
+| refresh, spelling, scan | Work out which paths are stale, and read just those from the folder |
 | patch | Opens each block that isn't wholly beneath an unchanged folder, and merges in what was read |
 | totals | Redoes each stale folder's totals from what's directly in it |
 | writer | Copies the blocks that are still right to their new offsets, and encodes the rest |
@@ -79,7 +79,8 @@ details and nothing for each removed path. Entries of closed blocks aren't looke
 
 **Only tested**
 - The built program succeeds and gives the C builder's bytes, after random changes and damage on
-  simulated and real disks. A small change reuses most blocks.
+  simulated and real disks, and on a simulated one that ignores case. A small change reuses most
+  blocks.
 - A kill, a power cut or a failing disk leaves the last index or the new one, and two refreshes at
   once keep each other's changes, even if one names the index by a link.
 - Nothing in the folder changes, even if `--index` is a link or goes through one.

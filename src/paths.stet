@@ -22,6 +22,9 @@ pub fn parse_place(relative: [u8]) -> List<u8>? {
 
 pub fn folder_at(place: [u8]) -> List<u8> { concat([place, "/"]) }
 
+// What an open io.Folder at the top calls this place.
+pub fn name_of(place: [u8]) -> Text { system.decode_file_name(place.strip_prefix("/") else place) }
+
 // For people to read: relative to the folder, and with nothing that could upset a terminal.
 pub fn shown(path: [u8]) -> Text {
   printf.replace_control_chars(system.decode_file_name(concat([".", path])))

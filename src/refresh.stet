@@ -10,6 +10,7 @@ import ./patch { Patched }
 import ./paths { Span, is_at, is_in_any }
 import ./scan
 import ./spans { Spans }
+import ./spelling { Spellings }
 import ./totals
 import ./tree { is_tree }
 
@@ -141,7 +142,7 @@ fn reread(top: io.Folder, last: Index, changed: [List<u8>]) -> Refreshed {
     }
   }
 
-  places = widened(top, last, changed)
+  places = exactly_spelled(top, widened(top, last, changed))
   damaged = last.damaged_spans()
   stale = stale_paths(places, damaged)
   found = read_stale(top, places, damaged, stale)
@@ -273,4 +274,20 @@ fn widened(top: io.Folder, last: Index, changed: [List<u8>]) -> List<List<u8>> {
   }
 
   places.keys()
+}
+
+// Each place that the disk spells otherwise moves up to a folder that it spells the same.
+fn exactly_spelled(top: io.Folder, places: [List<u8>]) -> List<List<u8>> {
+  claim if succeeds { are_covered(places, result) }
+
+  var spellings = Spellings.new(), exact = Set<List<u8>>()
+  for at, place in places {
+    invariant every done in places[..at] {
+      any wider in exact { wider.is_empty() or is_at(done, wider) }
+    }
+
+    _ = exact.add(spellings.exact_part(top, place))
+  }
+
+  exact.keys()
 }

@@ -273,3 +273,10 @@ test "a change is found even if the list spells its path in another way that the
   listed[at] = respelled(listed[at])
   expect refreshed(last, ["/{listed.join("/")}".into_bytes()]).patched.file == rebuilt(stride)
 }
+
+test "where case matters, names that differ only in it are read one by one" {
+  last = three_files()
+  io.save("docs/a/B", "new")
+  result = refreshed(last, ["/a/B".bytes, "/a/A".bytes, "/b/a".bytes])
+  expect result.patched.file == rebuilt(1) and result.read_count == 2
+}

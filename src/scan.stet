@@ -4,7 +4,7 @@ import file_trees { WalkAction, WalkEntry }
 import io
 import system
 import ./entries { Entry, Totals }
-import ./paths
+import ./paths { name_of }
 import ./spans { Spans }
 import ./tree
 
@@ -119,8 +119,6 @@ fn visit(visited: WalkEntry, start: [u8], wanted: Spans, edit found: List<Entry>
 
   :enter
 }
-
-fn name_of(place: [u8]) -> Text { system.decode_file_name(place.strip_prefix("/") else place) }
 
 fn file_entry(take path: List<u8>, size: Int, modified: system.FileTime) -> Entry {
   Entry { path, details: :file(size, modified.seconds) }
