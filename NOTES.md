@@ -7,6 +7,9 @@
 - **What is the old format?** The spec only sketches it, so FORMAT.md is our own. In it, a path's
   hash decides where a block starts. If blocks held a fixed number of entries instead, one new file
   would shift every later block, and none of those could be reused.
+- **May a link above `--index` change while a command runs?** We assume not. If it's turned to the
+  folder just then, the index is saved there, against rule 6, though it replaces no document. Asking
+  again before the save would mean letting the program read the folder that holds the index.
 
 ## Rules that must always hold
 1. If I list everything that changed, I get the very bytes that the old builder would write.

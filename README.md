@@ -83,7 +83,8 @@ details and nothing for each removed path. Entries of closed blocks aren't looke
   blocks.
 - A kill, a power cut or a failing disk leaves the last index or the new one, and two refreshes at
   once keep each other's changes, even if one names the index by a link.
-- Nothing in the folder changes, even if `--index` is a link or goes through one.
+- Nothing in the folder changes, even if `--index` is a link or goes through one. If such a link is
+  turned to the folder during a refresh, the index may be saved there, but it replaces no document.
 - No link inside the folder is followed.
 - The C builder writes what FORMAT.md says, and its lookups find every entry and notice damage.
 

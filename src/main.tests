@@ -1,6 +1,8 @@
 // These tests run the real main on a simulated machine. The old builder can't see that machine's
 // disk, so test/commands.py tries it, and the check that needs it, on a real one.
 import file_details
+import io
+import sim
 import server/scenarios {
   CommandResult, check_all_or_nothing, check_concurrent, main_host, read_file, read_file_bytes,
   remove_file, run_command, write_file,
@@ -97,5 +99,40 @@ test "whatever fails, the index is the last one or the new one" with scenarios {
   with_tool(() => {
     index_and_edit()
     check_all_or_nothing(refresh_command("first"), reads: ["lookup . -i index"])
+  })
+}
+
+test "a link that's turned to the folder during a refresh never costs a document" with scenarios {
+  with_tool(() => {
+    command = "refresh docs - -i via/a.txt --no-check"
+    write_file("out/other", "")
+    main_host().edit_disk((edit disk) => {
+      with Fs, Disk, FileInfo, FileControl = edit disk {
+        file_details.make_symlink("out", "via")
+        file_details.make_symlink("docs", "next")
+      }
+    })
+
+    if each(true, false) { expect run_command(command).exit_code == 0 }
+    write_file("docs/new.txt", "seven")
+    operation = each(1..=50)
+    (_, swapped) = sim.pause_at_file_operation(
+      operation,
+      1m,
+      () => run_command(command, input: "new.txt"),
+      _ => swap_names("via", "next"),
+    )
+
+    if operation == 50 { expect swapped is none }  // So no operation was left out.
+    expect read_file("docs/a.txt") == "one"
+  })
+}
+
+fn swap_names(first: Str, second: Str) {
+  main_host().edit_disk((edit disk) => {
+    with Fs, Disk, FileInfo, FileControl = edit disk {
+      here = io.Folder.open_to_edit(".")
+      expect FileControl.swap_in(here.handle, first, here.handle, second) is :done
+    }
   })
 }
