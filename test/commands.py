@@ -59,3 +59,10 @@ os.close(os.open("last", os.O_CREAT, dir_fd=folder))
 os.mkdir("inner", dir_fd=folder)
 assert "2 read" in run("refresh", "docs", "-", "-i", "index", input=f"{deep}/last\n{deep}/inner".encode())
 assert run("lookup", deep, "-i", "index").endswith("/ bytes=0 files=1 folders=1\n")
+
+# The folder's own name needn't be UTF-8 either.
+make_file(b"caf\xe9/menu", 4)
+run("rebuild", b"caf\xe9", "-i", "latin")
+make_file(b"caf\xe9/bill", 2)
+run("refresh", b"caf\xe9", "-", "-i", "latin", input=b"bill")
+assert run("lookup", ".", "-i", "latin") == "./ bytes=6 files=2 folders=0\n"
