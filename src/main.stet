@@ -1,6 +1,5 @@
 // The command line. README.md describes each command.
 import cli
-import grants
 import io
 import system
 import ./change_list
@@ -114,7 +113,7 @@ fn summarize(refreshed: Refreshed) -> Text {
 
 fn run_rebuild(index_path: Path, folder: Path, stride: Stride) {
   summary = index_file.replace(index_path, folder, _ => {
-    file = OldIndexer.build(grants.readable(folder), stride)
+    file = old_indexer.rebuild(folder, stride)
     text = "the old builder wrote {file.size} bytes"
     (file, text)
   })

@@ -3,6 +3,7 @@
 // cc: -Ilegacy legacy/common.c legacy/build.c legacy/walk.c legacy/lookup.c
 #include "stet.h"
 #include <stdlib.h>
+#include <string.h>
 #include "folder_index.h"
 
 // A message may name a file, or be cut short, so it needn't be UTF-8 as Stet's has to be.
@@ -19,10 +20,15 @@ static StetOutcome finish_build(int status, fi_buffer built, fi_error *error, St
   return outcome;
 }
 
-static StetOutcome old_indexer_build(Text folder, int64_t stride, StetOutcome ok(Bytes result)) {
+static StetOutcome old_indexer_build(Text access, Bytes folder, int64_t stride, StetOutcome ok(Bytes result)) {
+  (void)access;
+  char *path = stet_allocate(folder.size + 1);
+  memcpy(path, folder.data, folder.size);
+  path[folder.size] = 0;
+
   fi_buffer built = {0};
   fi_error error;
-  int status = fi_build(folder.data, (uint32_t)stride, &built, &error);
+  int status = fi_build(path, (uint32_t)stride, &built, &error);
   return finish_build(status, built, &error, ok);
 }
 

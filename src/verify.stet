@@ -1,5 +1,6 @@
 // Checks a refreshed index against the old code.
 import grants
+import system
 import ./entries { Entry, Stride }
 import ./index { Index }
 import ./old_indexer { OldIndexer }
@@ -21,8 +22,9 @@ pub Mismatch is Shown {
 
 // The old builder was run on this folder with this stride, and wrote these very bytes.
 pub spec fn was_rebuilt(file: [u8], folder: Path, stride: Stride) -> Bool {
-  last OldIndexer.build(granted, stride) returned built
+  last OldIndexer.build(granted, named, stride) returned built
     and granted == grants.readable(folder)
+    and named == system.raw_name_bytes(folder.display())
     and built[..] == file
 }
 
@@ -47,7 +49,7 @@ pub spec fn were_missed(file: [u8], removed: [List<u8>]) -> Bool {
 pub fn against_rebuild(file: [u8], folder: Path, stride: Stride) {
   claim succeeds == was_rebuilt(file, folder, stride)
 
-  rebuilt = OldIndexer.build(grants.readable(folder), stride)
+  rebuilt = old_indexer.rebuild(folder, stride)
   if rebuilt[..] == file { return }
   (some(ours), some(theirs)) = (listing(file), listing(rebuilt)) else fail Mismatch.other_bytes
   path = first_difference(ours, theirs) else fail Mismatch.other_bytes

@@ -60,9 +60,10 @@ os.mkdir("inner", dir_fd=folder)
 assert "2 read" in run("refresh", "docs", "-", "-i", "index", input=f"{deep}/last\n{deep}/inner".encode())
 assert run("lookup", deep, "-i", "index").endswith("/ bytes=0 files=1 folders=1\n")
 
-# The folder's own name needn't be UTF-8 either.
-make_file(b"caf\xe9/menu", 4)
-run("rebuild", b"caf\xe9", "-i", "latin")
-make_file(b"caf\xe9/bill", 2)
-run("refresh", b"caf\xe9", "-", "-i", "latin", input=b"bill")
-assert run("lookup", ".", "-i", "latin") == "./ bytes=6 files=2 folders=0\n"
+# The folder's own path needn't be UTF-8 either. The second is how Stet itself spells the first.
+for size, name in enumerate([b"caf\xe9", "caf\U0010fee9".encode(), b"\xff/./caf\xc3\xa9/", b"new\nline, *"]):
+    make_file(os.path.normpath(name) + b"/menu", size)
+    run("rebuild", name, "-i", "odd")
+    make_file(name + b"/bill", 10)
+    run("refresh", name, "-", "-i", "odd", input=b"bill")
+    assert run("lookup", ".", "-i", "odd") == f"./ bytes={size + 10} files=2 folders=0\n"
