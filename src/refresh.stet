@@ -248,6 +248,9 @@ fn in_order(take found: List<Entry>) -> List<Entry> {
 fn widened(top: io.Folder, last: Index, changed: [List<u8>]) -> List<List<u8>> {
   claim if succeeds { are_covered(changed, result) }
 
+  // However long the list is, it costs no more than decoding the index once.
+  claim block.Block.entries.calls.size <= last.slots.size
+
   listed = Set.of(changed)
   if listed.has("") { return [[]] }
 

@@ -1,5 +1,6 @@
 #!/usr/bin/env python3
-"""Checks that the largest blocks don't make a refresh slow."""
+"""Checks that the largest blocks don't make any kind of refresh slow."""
+import os
 import shutil
 import time
 
@@ -32,6 +33,25 @@ for stride in STRIDES:
     run("rebuild", "docs", "-i", f"index-{stride}", "--stride", stride)
 
 quick = [is_quick("a file in each of many folders", cases)]
-shutil.rmtree("docs/old")
-quick.append(is_quick("a large folder removed", ["old"]))
+
+added = [f"{name}.new/draft" for name in cases]
+for name in added:
+    make_file(f"docs/{name}", 1)
+quick.append(is_quick("many new folders", added))
+
+os.rename("docs/old", "docs/older")
+quick.append(is_quick("a large folder moved", ["old", "older"]))
+
+for stride in STRIDES:
+    with open(f"index-{stride}", "r+b") as file:
+        file.seek(os.path.getsize(file.name) // 2)
+        file.write(b"?")
+quick.append(is_quick("a damaged block", cases))
+
+shutil.rmtree("docs/older")
+quick.append(is_quick("a large folder removed", ["older"]))
+
+for name in cases:
+    shutil.rmtree(f"docs/{os.path.dirname(name)}")
+quick.append(is_quick("many folders removed", cases))
 assert all(quick)
