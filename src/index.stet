@@ -147,10 +147,23 @@ pub spec fn Index.damage_is_in(self, set: Spans) -> Bool {
   }
 }
 
-// It's false for a path that only a damaged block could tell of.
-pub fn Index.has(self, path: [u8]) -> Bool {
-  slot = @slots.get(@slots.partition_point(slot => slot.span().to[..] <= path)) else return false
-  slot is :intact(block) and block.entries().any(entry => entry.path[..] == path)
+// Returns those of these paths that the index has, apart from any that were in a damaged block.
+pub fn Index.held_among(self, asked: Set<List<u8>>) -> Set<List<u8>> {
+  claim Block.entries.calls.size <= @slots.size
+
+  needed = Set.of(asked.map(path => @slots.partition_point(slot => slot.span().to <= path)))
+  var held = Set<List<u8>>()
+  for at, slot in @slots {
+    invariant Block.entries.calls.size <= at
+
+    if needed.has(at) and slot is :intact(block) {
+      for entry in block.entries() {
+        if asked.has(entry.path) { _ = held.add(entry.path) }
+      }
+    }
+  }
+
+  held
 }
 
 data Header { stride: Stride, block_count: u64, table_offset: Size, table_checksum: u32 }

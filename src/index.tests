@@ -56,3 +56,11 @@ test "whatever a table says, each path belongs to just one slot" (position: u16,
     expect index.slots.count(slot => slot.span().has(entry.path)) == 1
   }
 }
+
+test "of the paths that are asked for, it names just those that it holds" {
+  index = Index.read(OldIndexer.build_from(samples.small_tree(), each(1, 2, 64)))
+  held = ["/", "/a/c/", "/a0.txt"].map(path => copy path.bytes)
+  absent = ["", "/a", "/a/b/", "/z/", "0"].map(path => copy path.bytes)
+  expect index.held_among(Set.of(absent + held)) == Set.of(held)
+  expect Index.blank(64).held_among(Set.of(held)).is_empty()
+}

@@ -254,6 +254,7 @@ fn widened(top: io.Folder, last: Index, changed: [List<u8>]) -> List<List<u8>> {
   listed = Set.of(changed)
   if listed.has("") { return [[]] }
 
+  indexed_folders = last.held_among(folders_above(changed))
   var places = Set<List<u8>>(), lasting_folders = Set<List<u8>>()
   for at, place in changed {
     invariant every done in changed[..at] {
@@ -265,7 +266,7 @@ fn widened(top: io.Folder, last: Index, changed: [List<u8>]) -> List<List<u8>> {
       if lasting_folders.has(above) { continue }
       if listed.has(above)
           or places.has(above)
-          or not (scan.is_folder(top, above) and last.has(paths.folder_at(above))) {
+          or not (scan.is_folder(top, above) and indexed_folders.has(paths.folder_at(above))) {
         highest = above
         break
       }
@@ -277,6 +278,15 @@ fn widened(top: io.Folder, last: Index, changed: [List<u8>]) -> List<List<u8>> {
   }
 
   places.keys()
+}
+
+fn folders_above(places: [List<u8>]) -> Set<List<u8>> {
+  var folders = Set<List<u8>>()
+  for place in places {
+    for above in paths.places_above(place) { _ = folders.add(paths.folder_at(above)) }
+  }
+
+  folders
 }
 
 // Each place that the disk spells otherwise moves up to a folder that it spells the same.
