@@ -29,6 +29,7 @@ struct fi_index {
   size_t block;
   reader rest;
   uint64_t entries_left;
+  fi_buffer sought; /* the path that was asked for last, which the block's earlier entries are before */
 };
 
 static uint64_t load(const uint8_t *from, int size) {
@@ -105,6 +106,7 @@ int fi_open(const uint8_t *data, size_t size, fi_index **opened, fi_error *error
 void fi_close(fi_index *index) {
   free(index->rows);
   free(index->path.data);
+  free(index->sought.data);
   free(index);
 }
 
@@ -163,7 +165,12 @@ static int seek(fi_index *index, const uint8_t *path, size_t size, fi_error *err
     else high = middle;
   }
 
-  int can_go_on = index->has_entry && index->block == low && compare_entry(index, path, size) <= 0;
+  int can_go_on = index->has_entry && index->block == low &&
+                  fi_compare(index->sought.data, index->sought.size, path, size) <= 0;
+  index->sought.size = 0;
+  fi_append(&index->sought, path, size);
+  if (index->sought.failed) return fi_fail(error, "out of memory");
+
   if (!can_go_on && enter_block(index, low, error) < 0) return -1;
   while (compare_entry(index, path, size) < 0) {
     if (index->entries_left == 0) return 0;

@@ -49,3 +49,19 @@ test "lookups notice damage to any byte, and a cut at any point" {
     expect OldIndexer.look_up(index[..at], wanted) fails glue.LibraryError { .. }
   }
 }
+
+// The lookups go on from where the last one stopped, if they can.
+test "no answer depends on what was asked before" (
+  leaves: List<samples.Leaf>,
+  others: List<samples.Names>,
+  picks: List<u16>,
+  stride: samples.SmallStride,
+) {
+  tree = samples.tree_of(leaves)
+  known = tree.map(entry => copy entry.path)
+    + others.map(names => "/{samples.joined(names)}".into_bytes())
+  picked = picks.map(pick => copy known[Int(pick) % known.size])
+  asked = picked + picked.sorted()
+  answers = OldIndexer.look_up(OldIndexer.build_from(tree, stride), asked)
+  expect answers == asked.map(path => tree.first_where(entry => entry.path == path)?.details)
+}
