@@ -136,3 +136,13 @@ fn swap_names(first: Str, second: Str) {
     }
   })
 }
+
+test "damage is reported even if it was to the only block" with scenarios {
+  with_tool(() => {
+    index_and_edit()
+    var index = read_file_bytes("index") else panic("it was just made")
+    index[40] ^= 1
+    write_file("index", index)
+    expect run_command(refresh_command("-")).stdout.contains("1 written, 1 found damaged")
+  })
+}
