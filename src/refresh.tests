@@ -134,6 +134,22 @@ test "the totals add up even if the list leaves changes out" (
   expect held[1..].all(entry => held.any(other => other.path[..] == paths.parent(entry.path)))
 }
 
+test "each block that was changed is counted as damaged, however the refresh goes on" (
+  first: Steps,
+  unlisted: Steps,
+  positions: Positions,
+  stride: SmallStride,
+) {
+  _ = take_steps(first)
+  sound = rebuilt(stride)
+  var last = copy sound
+  damage(edit last, positions)
+  _ = take_steps(unlisted)
+  expect refreshed(last, []).damaged_blocks == Index.read(sound).slots.count(slot => {
+    slot is :intact(block) and last[block.row.offset..][..block.row.size] != block.bytes
+  })
+}
+
 // The proofs take it as a condition that each scan sees what's on the disk. This tries that.
 fn refresh_of(disk: [Entry], last: [u8], changed: [List<u8>]) {
   tested claim scan.has_seen(disk) and scan.has_seen_real_paths()
