@@ -29,7 +29,11 @@ pub spec fn Slot.contents(self) -> [Entry] {
   if self is :intact(block) { block.contents() } else { [] }
 }
 
-pub type Index { pub readonly stride: Stride, pub readonly slots: List<Slot> }
+pub type Index {
+  pub readonly stride: Stride,
+  pub readonly slots: List<Slot>,
+  pub readonly damaged_blocks: Size,  // those that failed their checksums, so 0 if there's no table
+}
   claim divide_all_paths(@slots)
 
 // The slots are in order, and every path is in the span of just one.
@@ -71,7 +75,7 @@ spec fn Slot.was_built_from(self, built: [Entry], stride: Stride) -> Bool {
 
 // An index of which nothing is known, so that refreshing it reads the whole folder.
 pub fn Index.blank(stride: Stride) -> Index {
-  Index { stride, slots: [:damaged(paths.everything())] }
+  Index { stride, slots: [:damaged(paths.everything())], damaged_blocks: 0 }
 }
 
 // If the header or the table is damaged, no block can be found, so the result is blank.
@@ -109,7 +113,8 @@ pub fn Index.read(file: [u8]) -> Index {
     }
   }
 
-  Index { stride: header.stride, slots }
+  damaged_blocks = slots.count(slot => slot is :damaged(_))
+  Index { stride: header.stride, slots, damaged_blocks }
 }
 
 spec fn has_intact_table(file: [u8]) -> Bool {

@@ -119,7 +119,12 @@ fn start_over(top: io.Folder, last: Index) -> Refreshed {
     }
   }
 
-  Refreshed { patched, read_count: found.size, damaged_blocks: 0, started_over: true }
+  Refreshed {
+    patched,
+    read_count: found.size,
+    damaged_blocks: last.damaged_blocks,
+    started_over: true,
+  }
 }
 
 fn reread(top: io.Folder, last: Index, changed: [List<u8>]) -> Refreshed {
@@ -169,7 +174,7 @@ fn reread(top: io.Folder, last: Index, changed: [List<u8>]) -> Refreshed {
   Refreshed {
     patched: patch.apply(last, stale, found),
     read_count: found.size,
-    damaged_blocks: damaged.size,
+    damaged_blocks: last.damaged_blocks,
   }
 }
 
