@@ -49,18 +49,21 @@ most of the files is slower than a rebuild.
 - Given a complete list, the new index has the bytes that FORMAT.md gives for the folder.
 - Whatever the list leaves out, each folder's totals are the sum of all that's beneath it in the
   index, and no entry is left without its folder.
-- Both hold whichever blocks are damaged. A block is accepted only if it matches its checksum, and
+- Even then, each listed path is brought up to date, no unchanged entry is lost, and every entry
+  comes from the folder or the last index.
+- These hold whichever blocks are damaged. A block is accepted only if it matches its checksum, and
   changing any one of its bytes is always caught. The folder is scanned for every path that a
   refused block could have held, and no path that the scan finds is dropped.
 
-The first two have these conditions:
+The first three have these conditions:
 - The last index followed FORMAT.md and had right totals, as a refresh's own result does. Any damage
   to a block changed its checksum. If the header or the table fails its own, no block is used.
 - Each scan reported what's really in the folder, or for the totals, just well-formed paths. It's
   proved that each step of a walk adds a wanted entry and skips no folder that could hold one. That
   the scans match the disk is only tested.
 - A *complete* list names each path that changed, or a folder above it. That it may leave out the
-  folders that were made or removed above a listed path is only tested, and so is parsing the list.
+  folders that were made or removed above a listed path, or spell a name in another way that the
+  disk accepts, is only tested, and so is parsing the list.
 
 They stop at the bytes that are handed over to be saved. They don't say that a refresh succeeds, or
 that it reuses any block. That the C builder follows FORMAT.md is only tested.

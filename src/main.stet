@@ -66,12 +66,15 @@ fn next_index(
   changed: [List<u8>],
   settings: Refresh,
 ) -> (List<u8>, Text) {
-  // With or without the checks, it's the refresh of the last index for the whole list.
+  // With or without the checks, it's the refresh of the last index for the whole list, from this
+  // folder.
   claim if succeeds {
     last Index.read(last_file) returned last_index
       and last refresh.refresh(_, last_index, changed) returned refreshed
       and refreshed.patched.file == result.0
   }
+
+  claim before io.Folder.open_to_read(opened) { opened == folder }
 
   claim if succeeds and not settings.no_check {
     last Index.read(last_file) returned last_index

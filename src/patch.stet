@@ -68,7 +68,7 @@ pub fn apply(last: Index, stale: Spans, found: [Entry]) -> Patched {
           and tree.is_tree(after)
           and tree.differ_only_in(before, after, stale)
           and tree.is_found_in(found, after, stale) {
-        result.file == format.index_of(after, last.stride)
+        result.file == format.index_of(after, last.stride) and result.tree == after
       }
     }
   } by {

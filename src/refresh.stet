@@ -44,6 +44,19 @@ pub fn refresh(top: io.Folder, last: Index, changed: [List<u8>]) -> Refreshed {
     }
   }
 
+  // Even then, each listed change gets in, and nothing is lost or made up.
+  claim every before: List<Entry> {
+    every after: List<Entry> {
+      if succeeds
+          and last.was_built_from(before)
+          and is_tree(before)
+          and is_tree(after)
+          and scan.has_seen(after) {
+        is_caught_up(result.patched.tree, before, after, changed)
+      }
+    }
+  }
+
   // If a block is damaged, the folder is scanned from the top for all the paths that it may have
   // held, and nothing that the scan finds is dropped.
   claim before patch.apply(patched, _, found) {
@@ -70,6 +83,25 @@ pub spec fn lists_every_change(changed: [List<u8>], before: [Entry], after: [Ent
     }
 }
 
+// `now` agrees with the folder at each listed path, and about each entry that hasn't changed. Any
+// other entry that it has is the folder's or the last index's.
+pub spec fn is_caught_up(
+  now: [Entry],
+  before: [Entry],
+  after: [Entry],
+  changed: [List<u8>],
+) -> Bool {
+  (every entry in now {
+    tree.has_like(after, entry)
+      or (tree.has_like(before, entry) and not is_listed(entry.path, changed))
+  })
+    and every entry in after {
+      if is_listed(entry.path, changed) or tree.has_like(before, entry) {
+        has_path(now, entry.path)
+      }
+    }
+}
+
 spec fn is_listed(path: [u8], places: [List<u8>]) -> Bool {
   any place in places { is_at(path, place) }
 }
@@ -88,7 +120,7 @@ spec fn damage_was_read(index: Index, found: [Entry]) -> Bool {
 fn start_over(top: io.Folder, last: Index) -> Refreshed {
   claim every after: List<Entry> {
     if succeeds and is_tree(after) and scan.has_seen(after) {
-      result.patched.file == index_of(after, last.stride)
+      result.patched.file == index_of(after, last.stride) and result.patched.tree == after
     }
   }
 
@@ -147,6 +179,18 @@ fn reread(top: io.Folder, last: Index, changed: [List<u8>]) -> Refreshed {
     }
   }
 
+  claim every before: List<Entry> {
+    every after: List<Entry> {
+      if succeeds
+          and last.was_built_from(before)
+          and is_tree(before)
+          and is_tree(after)
+          and scan.has_seen(after) {
+        is_caught_up(result.patched.tree, before, after, changed)
+      }
+    }
+  }
+
   places = exactly_spelled(top, widened(top, last, changed))
   damaged = last.damaged_spans()
   stale = stale_paths(places, damaged)
@@ -171,11 +215,25 @@ fn reread(top: io.Folder, last: Index, changed: [List<u8>]) -> Refreshed {
     }
   }
 
-  Refreshed {
-    patched: patch.apply(last, stale, found),
-    read_count: found.size,
-    damaged_blocks: last.damaged_blocks,
+  patched = patch.apply(last, stale, found)
+  prove every before: List<Entry> {
+    every after: List<Entry> {
+      if last.was_built_from(before)
+          and is_tree(before)
+          and is_tree(after)
+          and scan.has_seen(after) {
+        is_caught_up(patched.tree, before, after, changed)
+      }
+    }
+  } by {
+    prove every path: [u8] {
+      if path.size > 0 and path[0] == '/' and is_listed(path, changed) { stale.holds(path) }
+    }
+
+    an_update_catches_up(patched.tree, before, after, changed, stale, found)
   }
+
+  Refreshed { patched, read_count: found.size, damaged_blocks: last.damaged_blocks }
 }
 
 fn stale_paths(places: [List<u8>], damaged: [Span]) -> Spans {

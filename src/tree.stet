@@ -152,3 +152,26 @@ pub proof fn a_complete_update(
     alike_sums(now, after, entry.path, :folders)
   }
 }
+
+// If some aren't, it still has the folder's entries at the stale paths, and the last ones
+// elsewhere.
+pub proof fn what_an_update_holds(
+  now: [Entry],
+  before: [Entry],
+  after: [Entry],
+  stale: Spans,
+  found: [Entry],
+) {
+  require is_tree(before) and is_tree(after)
+  require is_update(now, before, stale, found) and is_found_in(found, after, stale)
+  claim every entry in now {
+    has_like(after, entry)
+      or (has_like(before, entry) and is_well_formed(entry) and not stale.holds(entry.path))
+  }
+
+  claim every entry in after {
+    if stale.holds(entry.path) or has_like(before, entry) { has_path(now, entry.path) }
+  } by {
+    well_formed_is_indexed(entry)
+  }
+}

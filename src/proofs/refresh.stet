@@ -23,3 +23,22 @@ spec fn has_read(scanned: [Entry], folder: [Entry], places: [List<u8>]) -> Bool 
     if is_listed(entry.path, places) { has_path(scanned, entry.path) }
   }
 }
+
+proof fn an_update_catches_up(
+  now: [Entry],
+  before: [Entry],
+  after: [Entry],
+  changed: [List<u8>],
+  stale: Spans,
+  found: [Entry],
+) {
+  require is_tree(before) and is_tree(after)
+  require tree.is_update(now, before, stale, found) and tree.is_found_in(found, after, stale)
+  require every path: [u8] {
+    if path.size > 0 and path[0] == '/' and is_listed(path, changed) { stale.holds(path) }
+  }
+
+  claim is_caught_up(now, before, after, changed)
+
+  tree.what_an_update_holds(now, before, after, stale, found)
+}
