@@ -159,8 +159,6 @@ pub fn Index.held_among(self, asked: Set<List<u8>>) -> Set<List<u8>> {
   needed = Set.of(asked.map(path => @slots.partition_point(slot => slot.span().to <= path)))
   var held = Set<List<u8>>()
   for at, slot in @slots {
-    invariant Block.entries.calls.size <= at
-
     if needed.has(at) and slot is :intact(block) {
       for entry in block.entries() {
         if asked.has(entry.path) { _ = held.add(entry.path) }

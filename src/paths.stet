@@ -101,6 +101,7 @@ proof fn spans_hold_just(place: [u8], path: [u8]) {
   claim (place <= path < place + [0]) == (path == place)
   claim (place + ['/'] <= path < place + ['0']) == (place + ['/']).is_prefix_of(path)
 
+  // Both spans go the same way: a path in one starts with the place, and its next byte decides.
   if place <= path < place + [0] { prefix_has_no_gaps(place, path, place + [0]) }
   if place <= path < place + ['0'] { prefix_has_no_gaps(place, path, place + ['0']) }
   if place.is_prefix_of(path) {

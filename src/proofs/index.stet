@@ -112,7 +112,6 @@ proof fn slot_is_as_built(
       }
     } by {
       prove blocks[other][0].path <= entry.path
-      prove if other > at { blocks[at + 1][0].path <= blocks[other][0].path }
     }
   }
 }

@@ -238,15 +238,6 @@ proof fn parts_make_a_whole(
 
   joined_is_in_order(parts, last.slots, entries)
   joined_has_each_part(parts, entries)
-  prove every at, entry in entries { whole.has(entry) } by {
-    prove every place, part in parts {
-      if part is :opened(_, _, _, _) and is_in(merged[at], last.slots[place].span()) {
-        part.contents(entries).has(entry)
-      }
-    } by {
-      unfold is_part_for(part, last.slots[place], stale, found, merged)
-    }
-  }
 }
 
 proof fn whole_is_an_update(

@@ -101,6 +101,7 @@ proof fn untouched_totals_stand(
   prove every was in before {
     if folder.path.is_prefix_of(was.path) { now.has(was) }
   } by {
+    // If anything beneath the folder were stale, the folder would be touched too.
     stale.reaches_upward(folder.path, was.path)
   }
 
