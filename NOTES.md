@@ -10,6 +10,9 @@
 - **May a link above `--index` change while a command runs?** We assume not. If it's turned to the
   folder just then, the index is saved there, against rule 6, though it replaces no document. Asking
   again before the save would mean letting the program read the folder that holds the index.
+- **Does a "private" index mean that other users mustn't read it?** We take it to mean the viewer's
+  own. A new index gets the usual permissions, so it can show the names in a folder that's closed to
+  others. After a `chmod 600`, later saves keep that.
 
 ## Rules that must always hold
 1. If I list everything that changed, I get the very bytes that the old builder would write.
@@ -35,9 +38,12 @@
   folder that has gone without being listed.
 - A refresh keeps the last index's stride, or uses 64 if the header can't be read.
 - A file that doesn't begin as an index does is never replaced, since it may be a document. So an
-  index whose first 8 bytes are damaged has to be removed by hand.
+  index whose first 8 bytes are damaged has to be removed by hand. A file that's empty, or holds
+  just the start of `FOLDIDX1`, counts as an index that was cut short.
 - The index can't be inside its folder, where saving it would make it out of date. If `--index` is a
   link, or goes through one, what counts is where it leads, even if nothing is there yet.
-- The index doesn't record which folder it describes. Only the check notices a wrong one.
+- The index doesn't record which folder it describes. Only the check notices a wrong one, and not
+  if the list has `.` in it.
+- The old builder's sandbox refuses a folder in /dev/shm, so only `refresh --no-check` works there.
 - The check also fails if the folder changes while it runs.
 - Files that add up to 2^63 bytes or more are refused, by the old builder too.

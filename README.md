@@ -27,11 +27,13 @@ byte. A folder stands for all that's beneath it, so `.` reads everything again. 
 its checksum is read again from the folder, even if the list is empty.
 
 The exit code is 1 if the check finds a difference, or a lookup finds nothing, and 2 for any other
-failure. A refresh that fails its check names the first path that differs, and saves nothing.
+failure. A refresh that fails its check names the first path that differs, and saves nothing. If the
+summary can't be printed, the code is 101, or 141 for a closed pipe, but the index has been saved.
 
 For ten new files among a million, with the folder in the system's cache, `refresh --no-check` took
 0.05 s, or 0.25 s if all were in one folder. The old builder took 2 s, and so does the check. Listing
-most of the files is slower than a rebuild.
+most of the files is slower than a rebuild. If a listed name isn't ASCII, or the disk ignores case,
+the names in its folder are read too, which takes about 1 s for each million.
 
 ## How a refresh works
 | File in src/ | Its part |
@@ -83,7 +85,7 @@ details and nothing for each removed path. Entries of closed blocks aren't looke
 **Only tested**
 - The built program succeeds and gives the C builder's bytes, after random changes and damage on
   simulated and real disks, and on a simulated one that ignores case. A small change reuses most
-  blocks.
+  blocks, and the largest stride is about as quick as the usual one.
 - A kill, a power cut or a failing disk leaves the last index or the new one, and two refreshes at
   once keep each other's changes, even if one names the index by a link.
 - Nothing in the folder changes, even if `--index` is a link or goes through one. If such a link is
