@@ -146,3 +146,25 @@ test "damage is reported even if it was to the only block" with scenarios {
     expect run_command(refresh_command("-")).stdout.contains("1 written, 1 found damaged")
   })
 }
+
+test "a list may have Windows line ends" with scenarios {
+  scenarios.run(main, autostart: false, files: [("docs/letters/ann.txt", "Hello\n".bytes)], () => {
+    expect run_command(refresh_command("-")).stdout == """
+      no usable index, so the whole folder was read
+      blocks: 0 reused (0 moved), 1 written, 0 found damaged
+      entries: 3 read, 0 removed, 2 with totals redone
+
+      """
+    write_file("docs/letters/bo.txt", "Goodbye\n")
+    summary = run_command(refresh_command("-"), input: "letters/bo.txt\r\n\r\n").stdout
+    expect run_command("lookup letters -i index").stdout
+      == "./letters/ bytes=14 files=2 folders=0\n"
+    expect summary == """
+      blocks: 0 reused (0 moved), 1 written, 0 found damaged
+      entries: 1 read, 0 removed, 2 with totals redone
+
+      """
+    expect run_command(refresh_command("-"), input: "late.txt\r\n..\r\n")
+      == refusal("change 2: expected a path relative to the folder, with no .. in it, but got ..")
+  })
+}
