@@ -8,6 +8,8 @@ from helpers import make_file, read, rebuilt, run
 
 # Some sort just beside "a/", some aren't UTF-8, and one is how Stet itself spells such a byte.
 NAMES = [b"a", b"a.b", b"a0", b"a\x01", b"-b ", b"new\nline", b"\xff", b"\xc3\xa9", "\U0010feff".encode(), b"n" * 255]
+# These could be taken for part of a line end, and the last has no room for one more byte.
+NAMES += [b"a\r", b"a\r\r", b"\r", b"n" * 254 + b"\r"]
 
 
 def is_folder(path):
@@ -55,6 +57,12 @@ def change(rng):
     return [path]
 
 
+def as_lines(rng, paths):
+    """Each line has either kind of end, and the last may lack its newline."""
+    lines = b"".join(path + rng.choice([b"\n", b"\r\n"]) for path in paths)
+    return rng.choice([lines, lines[:-1]])
+
+
 def damage(rng):
     index = bytearray(read("index"))
     if rng.randrange(8) == 0:
@@ -80,7 +88,12 @@ for stride in ["1", "2", "5", "64"]:
         rng.shuffle(changed)
         if rng.randrange(3) == 0:
             damage(rng)
-        listed = b"\0".join(path.removeprefix(b"docs/") for path in changed)
+        listed = [path.removeprefix(b"docs/") for path in changed]
         options = ["--no-check"] if turn % 2 else []
-        run("refresh", "docs", "-", "-z", "-i", "index", *options, input=listed)
-        assert read("index") == rebuilt("docs", "--stride", stride), (stride, turn)
+        expected = rebuilt("docs", "--stride", stride)
+        if not any(b"\n" in path for path in listed):
+            shutil.copy("index", "by-lines")
+            run("refresh", "docs", "-", "-i", "by-lines", *options, input=as_lines(rng, listed))
+            assert read("by-lines") == expected, (stride, turn)
+        run("refresh", "docs", "-", "-z", "-i", "index", *options, input=b"\0".join(listed))
+        assert read("index") == expected, (stride, turn)
