@@ -26,6 +26,9 @@ whatever was added, changed or removed, and both paths of a move. With `-z`, eac
 byte. A folder stands for all that's beneath it, so `.` reads everything again. A block that fails
 its checksum is read again from the folder, even if the list is empty.
 
+Lines may have Windows line ends, and a name may really end in a carriage return. So without `-z`, a
+line that ends in one stands for two paths: the line as it is, and the line without that last byte.
+
 The exit code is 1 if the check finds a difference, or a lookup finds nothing, and 2 for any other
 failure. A refresh that fails its check names the first path that differs, and saves nothing. If the
 summary can't be printed, the code is 101, or 141 for a closed pipe, but the index has been saved.
@@ -65,12 +68,15 @@ The first three have these conditions:
   the scans match the disk is only tested.
 - A *complete* list names each path that changed, or a folder above it. That it may leave out the
   folders that were made or removed above a listed path, or spell a name in another way that the
-  disk accepts, is only tested, and so is parsing the list.
+  disk accepts, is only tested.
 
 They stop at the bytes that are handed over to be saved. They don't say that a refresh succeeds, or
 that it reuses any block. That the C builder follows FORMAT.md is only tested.
 
 **Also proved**
+- Parsing a list gives each path that its lines stand for, with either kind of line end, and no
+  other. It refuses a list just if one of those is refused. Which paths are refused, and that `./a/`
+  means `a`, is only tested.
 - Only one file is updated, and only after the system has said that it's outside the folder, with
   links followed. That the answer is right for each kind of link is only tested, and a link that's
   changed between the question and the save isn't noticed.

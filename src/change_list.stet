@@ -5,8 +5,8 @@ import ./paths
 
 pub data BadItem { index: Size, item: List<u8> }
 
-// Returns each item's place. Empty items are skipped, but nothing is trimmed, since a name can end
-// in a space or a carriage return.
+// Returns the place of each listed path, and skips empty ones. A carriage return at the end of a
+// line may belong to a Windows line end or to a name, so that line stands for both paths.
 pub fn parse(list: [u8], separator: u8) -> List<List<u8>> {
   spec items = list.split(separator).remaining()
 
@@ -44,6 +44,9 @@ pub fn parse(list: [u8], separator: u8) -> List<List<u8>> {
   for index, item in list.split(separator).list() {
     if item.is_empty() { continue }
     places.push(paths.parse_place(item) else fail BadItem { index, item })
+    if separator == '\n' and item.strip_suffix("\r") is some(shorter) and not shorter.is_empty() {
+      places.push(paths.parse_place(shorter) else fail BadItem { index, item: shorter })
+    }
   }
 
   places
@@ -59,4 +62,13 @@ test "items end at the separator, or at the end" {
   expect parse("", '\n').is_empty()
   expect parse("a\n\n../b\n", '\n') fails BadItem { index: 2, .. }
   expect parse("a\0b\0", '\n') fails BadItem { index: 0, .. }
+}
+
+test "a line that ends in a carriage return stands for two paths" {
+  expect parse("Icon\r\nplan\nmemo\r", '\n')
+    == ["/Icon\r".bytes, "/Icon".bytes, "/plan".bytes, "/memo\r".bytes, "/memo".bytes]
+  expect parse("a \r\r\n", '\n') == ["/a \r\r".bytes, "/a \r".bytes]
+  expect parse("\r\n", '\n') == ["/\r".bytes]
+  expect parse("a\r\n\r\n..\r\n", '\n') fails BadItem { index: 2, .. }
+  expect parse("a\r\0..\r", 0) == ["/a\r".bytes, "/..\r".bytes]
 }

@@ -296,3 +296,12 @@ test "where case matters, names that differ only in it are read one by one" {
   result = refreshed(last, ["/a/B".bytes, "/a/A".bytes, "/b/a".bytes])
   expect result.patched.file == rebuilt(1) and result.read_count == 2
 }
+
+test "a name that's too long for the disk is a failure, unless a line end may have made it so" {
+  last = three_files()
+  name = each("nn", "00", "é") + "0".repeat(253)
+  io.save("docs/a/{name}", "new")
+  expect refreshed(last, ["/a/{name}\r".into_bytes(), "/a/{name}".into_bytes()]).patched.file
+    == rebuilt(1)
+  expect refreshed(last, ["/a/{name}0".into_bytes()]) fails io.Error { reason: :invalid, .. }
+}

@@ -8,6 +8,21 @@ import ./paths { name_of }
 import ./spans { Spans }
 import ./tree
 
+// What's at this place, if anything. With the carriage return of a line end, a real name may become
+// one that the disk can't hold, such as one byte too long. Nothing is there, so that's no failure.
+pub fn stat_at(top: io.Folder, place: [u8]) -> io.Stat? {
+  claim if succeeds {
+    (last io.Folder.stat returned seen and seen == result)
+      or (place.ends_with("\r")
+        and result is none
+        and io.Folder.stat failed io.Error { reason: :invalid, .. })
+  }
+
+  top.stat(name_of(place)) catch e {
+    if e.reason is :invalid and place.ends_with("\r") { none } else { fail e }
+  }
+}
+
 // Each place above this one has to be a folder.
 pub fn is_folder(top: io.Folder, place: [u8]) -> Bool { top.stat(name_of(place))?.kind == :folder }
 
@@ -18,7 +33,7 @@ pub fn entries_at(top: io.Folder, place: [u8], wanted: Spans) -> List<Entry> {
 
   // A folder is read by one walk, which is told all that's wanted.
   claim if succeeds {
-    last io.Folder.stat returned seen
+    last stat_at(_, place) returned seen
       and (seen?.kind != :folder
         or (last walk(_, start, asked) returned found
           and start == place + "/".bytes
@@ -26,7 +41,7 @@ pub fn entries_at(top: io.Folder, place: [u8], wanted: Spans) -> List<Entry> {
           and found == result))
   }
 
-  stat = top.stat(name_of(place)) else return []
+  stat = stat_at(top, place) else return []
   if stat.kind is :file and wanted.has(place) {
     return [file_entry(place, stat.size, stat.modified)]
   }

@@ -2,6 +2,7 @@
 // with other capitals or another form of an accent. The index has to have just the folder's.
 import io
 import ./paths { is_at, name_of }
+import ./scan
 
 // What the disk has said so far, by each folder's place.
 pub type Spellings {
@@ -36,7 +37,7 @@ fn Spellings.is_misspelled(edit self, top: io.Folder, folder: [u8], place: [u8])
   name = place[folder.size + 1..]
   is_plain = name.is_ascii()
   if is_plain and (@case_matters.has(folder) or other_case(name)[..] == name) { return false }
-  if top.stat(name_of(place)) is none { return false }
+  if scan.stat_at(top, place) is none { return false }
 
   // Listing a large folder is slow, and on most disks this one question settles every plain name.
   if is_plain and top.stat(name_of(concat([folder, "/", other_case(name)]))) is none {

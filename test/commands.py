@@ -48,6 +48,20 @@ run("lookup", "unlisted", "-i", "index", code=1)
 run("refresh", "linked-docs", "-", "-i", "index", input=b".")
 assert read("index") == rebuilt("docs")
 
+# A carriage return may be part of a name or of a line end, but -z and lookup take a path exactly.
+for name, size in [("Icon\r", 3), ("plan", 1), ("memo", 2)]:
+    make_file(f"docs/{name}", size)
+assert run("refresh", "docs", "-", "-i", "index", input=b"Icon\r\nplan\nmemo\r") == (
+    "blocks: 0 reused (0 moved), 1 written, 0 found damaged\n"
+    "entries: 3 read, 0 removed, 1 with totals redone\n"
+    "checked against a full rebuild and the old lookups\n"
+)
+assert "bytes=3" in run("lookup", "Icon\r", "-i", "index")
+run("lookup", "memo\r", "-i", "index", code=1)
+make_file("docs/late.txt", 4)
+assert "./late.txt" in run("refresh", "docs", "-", "-i", "index", "-z", input=b"late.txt\r\0", code=1)
+run("refresh", "docs", "-", "-i", "index", input=b"late.txt\r\n")
+
 # This path is longer than the system will take in one piece.
 deep = "/".join(["d" * 200] * 30)
 folder = os.open("docs", os.O_RDONLY)
