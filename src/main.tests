@@ -168,3 +168,35 @@ test "a list may have Windows line ends" with scenarios {
       == refusal("change 2: expected a path relative to the folder, with no .. in it, but got ..")
   })
 }
+
+// The mode of each file in this folder, hidden or not.
+fn modes_in(folder: Str) -> List<Int> {
+  main_host().edit_disk((edit disk) => {
+    files = disk.files.keys().filter(path => path.starts_with("{folder}/"))
+    with Fs, Disk, FileInfo, FileControl = edit disk {
+      files.filter_map(path => file_details.metadata(system.any_path(path), false)?.mode)
+    }
+  })
+}
+
+test "no other user can read a new index, at any point while it's written" with scenarios {
+  with_tool(() => {
+    umask = each(0, 0o022)
+    main_host().edit_disk((edit disk) => {
+      disk.default_umask = umask
+      disk.folders["out"] = true
+    })
+
+    operation = each(1..=50)
+    (_, meanwhile) = sim.pause_at_file_operation(
+      operation,
+      1m,
+      () => run_command("refresh docs - -i out/index --no-check"),
+      _ => modes_in("out"),
+    )
+
+    if operation == 50 { expect meanwhile is none }  // So no operation was left out.
+    if meanwhile is some(modes) { expect modes.all(mode => mode == 0o600) }
+    expect modes_in("out") == [0o600]
+  })
+}

@@ -1,9 +1,10 @@
 #!/usr/bin/env python3
 """Checks who may read an index, on a real disk."""
+import itertools
 import os
 import stat
 
-from helpers import make_file, run
+from helpers import make_file, read, rebuilt, run
 
 
 def mode_of(path):
@@ -15,3 +16,20 @@ make_file("docs/secret", 1)
 os.chmod("docs", 0o700)
 run("rebuild", "docs", "-i", "index")
 assert mode_of("index") == 0o600, oct(mode_of("index"))
+
+os.symlink("index", "link")
+commands = [["rebuild", "docs"], ["refresh", "docs", "-"], ["refresh", "docs", "-", "--no-check"]]
+for case in itertools.product(commands, ["index", "link"], [0, 0o002, 0o022, 0o070, 0o077]):
+    command, index, umask = case
+    os.umask(umask)
+    os.remove("index")
+    run(*command, "-i", index)
+    assert mode_of("index") == 0o600, case
+
+    # A file that's there keeps its mode, whether it's sound, cut short or empty.
+    for mode, size in [(0o644, os.path.getsize("index")), (0o640, 20), (0o666, 0), (0o600, 0)]:
+        os.truncate("index", size)
+        os.chmod("index", mode)
+        make_file("docs/secret", mode)  # An index that's the same wouldn't be replaced.
+        run(*command, "-i", index, input=b"secret")
+        assert mode_of("index") == mode and read("index") == rebuilt("docs"), (case, mode)
