@@ -10,9 +10,6 @@
 - **May a link above `--index` change while a command runs?** We assume not. If it's turned to the
   folder just then, the index is saved there, against rule 6, though it replaces no document. Asking
   again before the save would mean letting the program read the folder that holds the index.
-- **Does a "private" index mean that other users mustn't read it?** We take it to mean the viewer's
-  own. A new index gets the usual permissions, so it can show the names in a folder that's closed to
-  others. After a `chmod 600`, later saves keep that.
 
 ## Rules that must always hold
 1. If I list everything that changed, I get the very bytes that the old builder would write, with
@@ -23,6 +20,7 @@
 5. The viewer always finds a whole index, the last one or the new one, and two refreshes at once
    don't lose each other's changes.
 6. Nothing in my folder is changed, and nothing outside it gets into the index.
+7. No other user can read a new index, even while it's being written, until I allow it.
 
 ## Other rules
 - Hidden files are indexed. A file with several hard links counts under each name, so a change to it
@@ -49,6 +47,8 @@
   link, or goes through one, what counts is where it leads, even if nothing is there yet.
 - The index doesn't record which folder it describes. Only the check notices a wrong one, and not
   if the list has `.` in it.
+- On a disk that ignores modes, such as FAT, a new index has the mount's mode.
+- A `chmod` that comes while a command is replacing the index is undone.
 - The old builder's sandbox refuses a folder in /dev/shm, so only `refresh --no-check` works there.
 - The check also fails if the folder changes while it runs.
 - Files that add up to 2^63 bytes or more are refused, by the old builder too.

@@ -29,6 +29,12 @@ its checksum is read again from the folder, even if the list is empty.
 Lines may have Windows line ends, and a name may really end in a carriage return. So without `-z`, a
 line that ends in one stands for two paths: the line as it is, and the line without that last byte.
 
+An index shows every name in its folder, so a new one is private from other users, even while it's
+being written. Whatever the umask, the group and others get no access, and with the usual one its
+mode is 600. A file that's already there keeps its permissions. So one `chmod`, such as
+`chmod g+r tmp/docs.idx`, opens it to a viewer under another account, and an index that others can
+already read needs a `chmod 600` to close it.
+
 The exit code is 1 if the check finds a difference, or a lookup finds nothing, and 2 for any other
 failure. A refresh that fails its check names the first path that differs, and saves nothing. If the
 summary can't be printed, the code is 101, or 141 for a closed pipe, but the index has been saved.
@@ -97,6 +103,7 @@ details and nothing for each removed path. Entries of closed blocks aren't looke
 - Nothing in the folder changes, even if `--index` is a link or goes through one. If such a link is
   turned to the folder during a refresh, the index may be saved there, but it replaces no document.
 - No link inside the folder is followed.
+- A new index is private at each step of its save, and a file that was there keeps its mode.
 - The C builder writes what FORMAT.md says, and its lookups find every entry and notice damage.
 
 The limits in package.stet are enforced as it runs: it can write only the `--index` file.

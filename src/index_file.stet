@@ -1,6 +1,7 @@
 // The one place where anything is written to the disk.
 import file_details
 import io
+import system
 import ./index { magic }
 
 pub table Refusal | message: Str {
@@ -32,6 +33,9 @@ pub fn replace<E>(
   // A save follows a link to a file that's missing, but `is_within` doesn't.
   target = file_details.resolve_link(index)
   if io.is_within(target, folder) { fail Refusal.inside_folder }
+
+  // A new index is private from the start. `update_private` would also undo the user's chmod.
+  system.private_file_modes()
   var summary = ""
   io.update(target, contents => {
     last = contents else []
