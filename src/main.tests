@@ -200,3 +200,27 @@ test "no other user can read a new index, at any point while it's written" with 
     expect modes_in("out") == [0o600]
   })
 }
+
+test "a refresh says so if a damaged header cost the stride" with scenarios {
+  files = [
+    ("docs/a.txt", "one".bytes),
+    ("index", "FOLDIDX1 and then some bytes that make no sense as a header".bytes),
+  ]
+
+  scenarios.run(main, autostart: false, files: files, () => {
+    expect run_command(refresh_command("-")).stdout == """
+      no usable index, so the whole folder was read
+      the header was damaged, so the stride is now 64
+      blocks: 0 reused (0 moved), 1 written, 0 found damaged
+      entries: 2 read, 0 removed, 1 with totals redone
+
+      """
+    write_file("index", "")
+    expect run_command(refresh_command("-")).stdout == """
+      no usable index, so the whole folder was read
+      blocks: 0 reused (0 moved), 1 written, 0 found damaged
+      entries: 2 read, 0 removed, 1 with totals redone
+
+      """
+  })
+}
