@@ -82,6 +82,7 @@ pub fn Index.blank(stride: Stride) -> Index {
 pub fn Index.read(file: [u8]) -> Index {
   claim never panics
   claim result.is_blank() or has_intact_table(file)
+  claim result.stride == (stated_stride(file) else 64)
 
   // Of the old builder's index, it keeps just blocks that are as they were written.
   claim every built: List<Entry> {
@@ -115,6 +116,19 @@ pub fn Index.read(file: [u8]) -> Index {
 
   damaged_blocks = slots.count(slot => slot is :damaged(_))
   Index { stride: header.stride, slots, damaged_blocks }
+}
+
+// The stride in the file's header, if that's whole and sound.
+pub spec fn stated_stride(file: [u8]) -> Int? {
+  if file.size >= header_size
+      and file[..8] == magic.bytes
+      and 1 <= file.load_le32(8) <= 65_535
+      and file.load_le64(20) <= 1 << 56
+      and file.load_le32(32) == crc.crc32_of(0, file[..32]) {
+    Int(file.load_le32(8))
+  } else {
+    none
+  }
 }
 
 spec fn has_intact_table(file: [u8]) -> Bool {
@@ -172,6 +186,7 @@ pub fn Index.held_among(self, asked: Set<List<u8>>) -> Set<List<u8>> {
 data Header { stride: Stride, block_count: u64, table_offset: Size, table_checksum: u32 }
 
 fn read_header(file: [u8]) -> Header {
+  claim if succeeds { stated_stride(file) == result.stride } else { stated_stride(file) is none }
   claim if succeeds {
     file.size >= header_size
       and file.load_le32(32) == crc.crc32_of(0, file[..32])

@@ -87,6 +87,12 @@ fn next_index(
       and verify.were_missed(result.0, refreshed.patched.removed)
   }
 
+  // The summary says that the stride was lost if there was an index whose header gives none, and
+  // only then.
+  claim if succeeds {
+    reports_lost_stride(result.1) == (last_file.size > 0 and index.stated_stride(last_file) is none)
+  }
+
   last = Index.read(last_file)
   refreshed = refresh.refresh(io.Folder.open_to_read(folder), last, changed)
   var summary = summarize(refreshed)
@@ -97,6 +103,12 @@ fn next_index(
   }
 
   (take refreshed.patched.file, summary)
+}
+
+spec fn reports_lost_stride(summary: Str) -> Bool {
+  summary.starts_with(
+    "no usable index, so the whole folder was read\nthe header was damaged, so the stride is now 64\n"
+  )
 }
 
 fn summarize(refreshed: Refreshed) -> Text {

@@ -7,6 +7,7 @@ import server/scenarios {
   CommandResult, check_all_or_nothing, check_concurrent, main_host, read_file, read_file_bytes,
   remove_file, run_command, write_file,
 }
+import ./samples
 
 fn with_tool(scene: fn()) {
   files = [("docs/a.txt", "one"), ("docs/b/c.txt", "three"), ("letter", "Dear Ann")]
@@ -222,5 +223,30 @@ test "a refresh says so if a damaged header cost the stride" with scenarios {
       entries: 2 read, 0 removed, 1 with totals redone
 
       """
+  })
+}
+
+// The first 8 bytes aren't changed, since the file would then be refused as a document.
+type Damage = cut_at(u8) | change(after_magic: u8, bits: u8)
+
+test "whatever the damage, a refresh keeps the stride or says that it couldn't" (
+  stride: Stride,
+  damage: Damage,
+) with scenarios {
+  sound = OldIndexer.build_from(samples.small_tree(), stride)
+  var last = copy sound
+  match damage {
+    :cut_at(size) => last.truncate(Int(size) + 1)
+    :change(after_magic, bits) => last[8 + Int(after_magic) % (sound.size - 8)] ^= bits
+  }
+
+  is_lost = not last.starts_with(sound[..index.header_size])
+  with_tool(() => {
+    write_file("index", last)
+    refreshed = run_command(refresh_command("-"), input: ".")
+    saved = read_file_bytes("index") else panic("it was just written")
+    expect refreshed.exit_code == 0
+    expect Int(saved.load_le32(8)) == if is_lost { 64 } else { stride }
+    expect refreshed.stdout.contains("the stride is now 64") == is_lost
   })
 }
