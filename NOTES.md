@@ -21,6 +21,7 @@
    don't lose each other's changes.
 6. Nothing in my folder is changed, and nothing outside it gets into the index.
 7. No other user can read a new index, even while it's being written, until I allow it.
+8. A refresh that can't keep the last index's stride tells me so.
 
 ## Other rules
 - Hidden files are indexed. A file with several hard links counts under each name, so a change to it
@@ -39,7 +40,6 @@
 - The whole folder is read if the index is missing or empty, if its header or table is damaged, if a
   block that has to be decoded passes its checksum but makes no sense, or if a damaged block held a
   folder that has gone without being listed.
-- A refresh keeps the last index's stride, or uses 64 if the header can't be read.
 - A file that doesn't begin as an index does is never replaced, since it may be a document. So an
   index whose first 8 bytes are damaged has to be removed by hand. A file that's empty, or holds
   just the start of `FOLDIDX1`, counts as an index that was cut short.

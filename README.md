@@ -29,6 +29,10 @@ its checksum is read again from the folder, even if the list is empty.
 Lines may have Windows line ends, and a name may really end in a carriage return. So without `-z`, a
 line that ends in one stands for two paths: the line as it is, and the line without that last byte.
 
+A refresh keeps the last index's stride, and uses 64 if the file is missing or empty. If its header
+is damaged or cut short, the refresh reads the whole folder, and the summary's second line is
+`the header was damaged, so the stride is now 64`.
+
 An index shows every name in its folder, so a new one is private from other users, even while it's
 being written. Whatever the umask, the group and others get no access, and with the usual one its
 mode is 600. A file that's already there keeps its permissions. So one `chmod`, such as
@@ -83,6 +87,8 @@ that it reuses any block. That the C builder follows FORMAT.md is only tested.
 - Parsing a list gives each path that its lines stand for, with either kind of line end, and no
   other. It refuses a list just if one of those is refused. Which paths are refused, and that `./a/`
   means `a`, is only tested.
+- A sound header's stride is always read. The summary's second line says that the stride is now 64
+  just when the last index wasn't empty and had no sound header. Printing it is only tested.
 - Only one file is updated, and only after the system has said that it's outside the folder, with
   links followed. That the answer is right for each kind of link is only tested, and a link that's
   changed between the question and the save isn't noticed.

@@ -33,6 +33,7 @@ pub type Index {
   pub readonly stride: Stride,
   pub readonly slots: List<Slot>,
   pub readonly damaged_blocks: Size,  // those that failed their checksums, so 0 if there's no table
+  pub readonly has_damaged_header: Bool = false,  // so `stride` is the default, and may be new
 }
   claim divide_all_paths(@slots)
 
@@ -83,6 +84,8 @@ pub fn Index.read(file: [u8]) -> Index {
   claim never panics
   claim result.is_blank() or has_intact_table(file)
   claim result.stride == (stated_stride(file) else 64)
+  claim result.has_damaged_header == (file.size > 0 and stated_stride(file) is none)
+  claim if result.has_damaged_header { result.is_blank() }
 
   // Of the old builder's index, it keeps just blocks that are as they were written.
   claim every built: List<Entry> {
@@ -93,7 +96,10 @@ pub fn Index.read(file: [u8]) -> Index {
     }
   }
 
-  header = read_header(file) catch _ { return Index.blank(entries.default_stride) }
+  header = read_header(file) catch _ {
+    return Index { ..Index.blank(entries.default_stride), has_damaged_header: not file.is_empty() }
+  }
+
   rows = read_table(file, header) catch _ { return Index.blank(header.stride) }
   var slots = List<Slot>()
   for at, row in rows {

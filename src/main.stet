@@ -95,7 +95,7 @@ fn next_index(
 
   last = Index.read(last_file)
   refreshed = refresh.refresh(io.Folder.open_to_read(folder), last, changed)
-  var summary = summarize(refreshed)
+  var summary = summarize(last, refreshed)
   if not settings.no_check {
     verify.against_rebuild(refreshed.patched.file, folder, last.stride)
     verify.through_lookups(refreshed.patched)
@@ -111,7 +111,10 @@ spec fn reports_lost_stride(summary: Str) -> Bool {
   )
 }
 
-fn summarize(refreshed: Refreshed) -> Text {
+fn summarize(last: Index, refreshed: Refreshed) -> Text {
+  proved require if last.has_damaged_header { refreshed.started_over and last.stride == 64 }
+  claim reports_lost_stride(result) == last.has_damaged_header
+
   work = refreshed.patched.work
   var text = if refreshed.started_over {
     "no usable index, so the whole folder was read\n"
@@ -119,10 +122,17 @@ fn summarize(refreshed: Refreshed) -> Text {
     ""
   }
 
+  if last.has_damaged_header {
+    text.add("the header was damaged, so the stride is now {last.stride}\n")
+  }
+
+  prove if last.has_damaged_header { reports_lost_stride(text) }
+  spec notices = text
   text.add("blocks: {work.reused_blocks} reused ({work.moved_blocks} moved), ")
   text.add("{work.written_blocks} written, {refreshed.damaged_blocks} found damaged\n")
   text.add("entries: {refreshed.read_count} read, {refreshed.patched.removed.size} removed, ")
   text.add("{work.redone_totals} with totals redone")
+  prove text.starts_with(notices) and text[notices.size] == 'b'
   text
 }
 

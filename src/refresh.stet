@@ -63,6 +63,8 @@ pub fn refresh(top: io.Folder, last: Index, changed: [List<u8>]) -> Refreshed {
     if any slot in patched.slots { slot is :damaged(_) } { damage_was_read(patched, found) }
   }
 
+  claim if succeeds and last.is_blank() { result.started_over }
+
   if last.is_blank() { return start_over(top, last) }
   reread(top, last, changed) catch e {
     match e {

@@ -62,6 +62,28 @@ make_file("docs/late.txt", 4)
 assert "./late.txt" in run("refresh", "docs", "-", "-i", "index", "-z", input=b"late.txt\r\0", code=1)
 run("refresh", "docs", "-", "-i", "index", input=b"late.txt\r\n")
 
+# A refresh says so if it can't keep the stride, but an empty index had none.
+make_file("small/a.txt", 3)
+run("rebuild", "small", "-i", "strided", "--stride", "8")
+sound = read("strided")
+notice = "the header was damaged, so the stride is now 64\n"
+for last, second_line, stride in [
+    (sound[:12] + b"?" + sound[13:], notice, "64"),
+    (b"FOLDIDX1 and then some bytes that make no sense as a header", notice, "64"),
+    (sound[:35], notice, "64"),
+    (sound[:36], "", "8"),
+    (b"", "", "64"),
+]:
+    with open("strided", "wb") as file:
+        file.write(last)
+    assert run("refresh", "small", "-", "-i", "strided") == (
+        f"no usable index, so the whole folder was read\n{second_line}"
+        "blocks: 0 reused (0 moved), 1 written, 0 found damaged\n"
+        "entries: 2 read, 0 removed, 1 with totals redone\n"
+        "checked against a full rebuild and the old lookups\n"
+    ), last
+    assert read("strided") == rebuilt("small", "--stride", stride), last
+
 # This path is longer than the system will take in one piece.
 deep = "/".join(["d" * 200] * 30)
 folder = os.open("docs", os.O_RDONLY)
