@@ -1,15 +1,7 @@
 # Notes
 
 ## Open questions about the spec
-- **Should every refresh be checked?** The spec says that the command checks its result against a
-  full rebuild, but that costs as much as the rebuild that it replaces. So it checks by default, and
-  `--no-check` gives the quick update.
-- **What is the old format?** The spec only sketches it, so FORMAT.md is our own. In it, a path's
-  hash decides where a block starts. If blocks held a fixed number of entries instead, one new file
-  would shift every later block, and none of those could be reused.
-- **May a link above `--index` change while a command runs?** We assume not. If it's turned to the
-  folder just then, the index is saved there, against rule 6, though it replaces no document. Asking
-  again before the save would mean letting the program read the folder that holds the index.
+None.
 
 ## Rules that must always hold
 1. If I list everything that changed, I get the very bytes that the old builder would write, with
@@ -19,7 +11,8 @@
 4. Unless I turn the check off, an index that the old code disagrees with is never saved.
 5. The viewer always finds a whole index, the last one or the new one, and two refreshes at once
    don't lose each other's changes.
-6. Nothing in my folder is changed, and nothing outside it gets into the index.
+6. Nothing in my folder is changed, and nothing outside it gets into the index. This assumes that no
+   link above `--index` changes during a run.
 7. No other user can read a new index, even while it's being written, until I allow it.
 8. A refresh that can't keep the last index's stride tells me so.
 
@@ -45,8 +38,8 @@
   just the start of `FOLDIDX1`, counts as an index that was cut short.
 - The index can't be inside its folder, where saving it would make it out of date. If `--index` is a
   link, or goes through one, what counts is where it leads, even if nothing is there yet.
-- The index doesn't record which folder it describes. Only the check notices a wrong one, and not
-  if the list has `.` in it.
+- A changed stride is reported only in the summary, which is printed after the save. So a run that's
+  killed in between, or can't print, doesn't report it.
 - On a disk that ignores modes, such as FAT, a new index has the mount's mode.
 - A `chmod` that comes while a command is replacing the index is undone.
 - The old builder's sandbox refuses a folder in /dev/shm, so only `refresh --no-check` works there.

@@ -21,6 +21,10 @@ The last line prints `./letters/ bytes=14 files=2 folders=0`.
 | `rebuild FOLDER` | Has the old builder write the whole index. `--stride N` puts about N entries in a block, in place of 64 |
 | `lookup PATH` | Shows a file or a folder, by the old lookups |
 
+The index doesn't record its folder. With `--no-check`, nothing notices a wrong FOLDER, a hard link
+that's listed under just one of its names, or damage that keeps a block's checksum. Even the check
+passes a wrong FOLDER if `.` is listed.
+
 CHANGES is a file, or `-` for standard input. It has a path on each line, relative to FOLDER, for
 whatever was added, changed or removed, and both paths of a move. With `-z`, each ends with a zero
 byte. A folder stands for all that's beneath it, so `.` reads everything again. A block that fails
