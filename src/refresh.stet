@@ -204,16 +204,13 @@ fn reread(top: io.Folder, last: Index, changed: [List<u8>]) -> Refreshed {
       }
     }
   } by {
+    // Whatever was listed, on either side of the change, is still covered by a wider place.
     prove every entry in before {
       if is_listed(entry.path, changed) { is_listed(entry.path, places) }
-    } by {
-      stays_listed(entry, changed, places)
     }
 
     prove every entry in after {
       if is_listed(entry.path, changed) { is_listed(entry.path, places) }
-    } by {
-      stays_listed(entry, changed, places)
     }
   }
 

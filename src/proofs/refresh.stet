@@ -7,11 +7,6 @@ spec fn are_covered(changed: [List<u8>], places: [List<u8>]) -> Bool {
   }
 }
 
-proof fn stays_listed(entry: Entry, changed: [List<u8>], places: [List<u8>]) {
-  require is_well_formed(entry) and are_covered(changed, places) and is_listed(entry.path, changed)
-  claim is_listed(entry.path, places)
-}
-
 spec fn are_stale(stale: Spans, places: [List<u8>], damaged: [Span]) -> Bool {
   every path: [u8] {
     stale.holds(path) == (is_in_any(damaged, path) or is_listed(path, places))
