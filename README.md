@@ -50,7 +50,8 @@ summary can't be printed, the code is 101, or 141 for a closed pipe, but the ind
 For ten new files among a million, with the folder in the system's cache, `refresh --no-check` took
 0.05 s, or 0.25 s if all were in one folder. The old builder took 2 s, and so does the check. Listing
 most of the files is slower than a rebuild. If a listed name isn't ASCII, or the disk ignores case,
-the names in its folder are read too, which takes about 1 s for each million.
+the names in its folder are read too, which takes about 1 s for each million. A long list takes two
+or three times as long with Windows line ends, since each line is then two paths.
 
 ## How a refresh works
 | File in src/ | Its part |
@@ -89,8 +90,8 @@ that it reuses any block. That the C builder follows FORMAT.md is only tested.
 
 **Also proved**
 - Parsing a list gives each path that its lines stand for, with either kind of line end, and no
-  other. It refuses a list just if one of those is refused. Which paths are refused, and that `./a/`
-  means `a`, is only tested.
+  other. It refuses a list just if one of those is refused. Reading the list, passing it on,
+  which paths are refused, and that `./a/` means `a`, are only tested.
 - A sound header's stride is always read. The summary's second line says that the stride is now 64
   just when the last index wasn't empty and had no sound header. Printing it is only tested.
 - Only one file is updated, and only after the system has said that it's outside the folder, with
