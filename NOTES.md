@@ -1,7 +1,9 @@
 # Notes
 
 ## Open questions about the spec
-None.
+- **Is a PATH that names a link "in the folder"?** We take it that it is, and so is a pipe. So
+  `changes` finds no difference there, unless the index has that path. A PATH that goes through a
+  link isn't in the folder.
 
 ## Rules that must always hold
 1. If I list everything that changed, I get the very bytes that the old builder would write, with
@@ -15,6 +17,10 @@ None.
    link above `--index` changes during a run.
 7. No other user can read a new index, even while it's being written, until I allow it.
 8. A refresh that can't keep the last index's stride tells me so.
+9. `changes` never writes anything.
+10. Without PATHs, its list makes `refresh --no-check` give the old builder's bytes, whatever the
+    names are and whichever blocks are damaged.
+11. Every line of its report is a real difference, and none comes from a damaged block.
 
 ## Other rules
 - Hidden files are indexed. A file with several hard links counts under each name, so a change to it
@@ -27,8 +33,8 @@ None.
   path, or one with `..` in it, is refused with its line's number, and none of the list is applied.
   That goes for both paths of a line that ends in a carriage return, so a file whose name is `..`
   and a carriage return needs `-z` or a Windows line end.
-- A listed name that the disk can't hold, such as one that's too long, is a failure. But if it ends
-  in a carriage return, which may be from a line end, it just isn't there, even with `-z`.
+- A listed name that the disk can't hold, such as one that's too long, is a failure. But without
+  `-z`, one that ends in a carriage return, which may be from a line end, just isn't there.
 - A folder that has to be read and can't be is a failure. It's never taken to be empty.
 - The whole folder is read if the index is missing or empty, if its header or table is damaged, if a
   block that has to be decoded passes its checksum but makes no sense, or if a damaged block held a
@@ -45,3 +51,12 @@ None.
 - The old builder's sandbox refuses a folder in /dev/shm, so only `refresh --no-check` works there.
 - The check also fails if the folder changes while it runs.
 - Files that add up to 2^63 bytes or more are refused, by the old builder too.
+- If a removed folder's own entry was in a damaged block, it has no line, so what the sound blocks
+  had beneath it gets lines of its own.
+- If the only block is damaged, `changes` counts one damaged block, and doesn't say `no usable index`.
+- With no usable index, `changes` opens FOLDER but doesn't walk it, or look for the PATHs.
+- With PATHs, it decodes only the blocks that could hold something at or beneath them.
+- `--list` can't carry a file whose name is `..` and a carriage return without `-z`. Even with `-z`,
+  it can't carry a name from the index that this disk can't hold. The folder above stands for those.
+- In a list, a file and a folder of the same name are two paths, and only the folder has any
+  beneath it.
