@@ -70,7 +70,7 @@ fn next_index(
   // folder.
   claim if succeeds {
     last Index.read(last_file) returned last_index
-      and last refresh.refresh(_, last_index, changed) returned refreshed
+      and last refresh.refresh(_, last_index, changed, _) returned refreshed
       and refreshed.patched.file == result.0
   }
 
@@ -94,7 +94,7 @@ fn next_index(
   }
 
   last = Index.read(last_file)
-  refreshed = refresh.refresh(io.Folder.open_to_read(folder), last, changed)
+  refreshed = refresh.refresh(io.Folder.open_to_read(folder), last, changed, not settings.null)
   var summary = summarize(last, refreshed)
   if not settings.no_check {
     verify.against_rebuild(refreshed.patched.file, folder, last.stride)

@@ -250,3 +250,16 @@ test "whatever the damage, a refresh keeps the stride or says that it couldn't" 
     expect refreshed.stdout.contains("the stride is now 64") == is_lost
   })
 }
+
+test "with -z, a name that the disk can't hold fails, even with a carriage return" with scenarios {
+  with_tool(() => {
+    index_and_edit()
+    before = read_file_bytes("index")
+    name = each("nn", "00", "é") + "0".repeat(253)
+    failed = run_command(refresh_command("- -z"), input: "a.txt\0b/{name}\r\0")
+    expect failed.exit_code == 2 and failed.stdout == "" and failed.stderr.contains(name)
+    expect read_file_bytes("index") == before
+    expect run_command(refresh_command("- -z"), input: "b/{name[..254]}\r\0").exit_code == 0
+    expect run_command(refresh_command("-"), input: "b/{name}\r\n").exit_code == 0
+  })
+}

@@ -22,7 +22,8 @@ pub data Refreshed {
 }
 
 // A changed place stands for all that's beneath it too, so that a folder can be moved or removed.
-pub fn refresh(top: io.Folder, last: Index, changed: [List<u8>]) -> Refreshed {
+// `is_from_lines` says that a carriage return at the end of a place may be from a line end.
+pub fn refresh(top: io.Folder, last: Index, changed: [List<u8>], is_from_lines: Bool) -> Refreshed {
   // A complete list gives the old builder's bytes, whichever blocks are damaged.
   claim every before: List<Entry> {
     every after: List<Entry> {
@@ -66,7 +67,7 @@ pub fn refresh(top: io.Folder, last: Index, changed: [List<u8>]) -> Refreshed {
   claim if succeeds and last.is_blank() { result.started_over }
 
   if last.is_blank() { return start_over(top, last) }
-  reread(top, last, changed) catch e {
+  reread(top, last, changed, is_from_lines) catch e {
     match e {
       // A block made no sense, or a damaged one hid a change that wasn't listed.
       block.Malformed(_) | patch.Orphan(_) => start_over(top, last)
@@ -161,7 +162,7 @@ fn start_over(top: io.Folder, last: Index) -> Refreshed {
   }
 }
 
-fn reread(top: io.Folder, last: Index, changed: [List<u8>]) -> Refreshed {
+fn reread(top: io.Folder, last: Index, changed: [List<u8>], is_from_lines: Bool) -> Refreshed {
   claim every before: List<Entry> {
     every after: List<Entry> {
       if succeeds
@@ -194,6 +195,7 @@ fn reread(top: io.Folder, last: Index, changed: [List<u8>]) -> Refreshed {
   }
 
   places = exactly_spelled(top, widened(top, last, changed))
+  if not is_from_lines { scan.refuse_invalid_returns(top, places) }
   damaged = last.damaged_spans()
   stale = stale_paths(places, damaged)
   found = read_stale(top, places, damaged, stale)

@@ -83,8 +83,8 @@ fn all_entries() -> List<Entry> {
 
 fn rebuilt(stride: Int) -> List<u8> { OldIndexer.build_from(all_entries(), stride) }
 
-fn refreshed(last: [u8], changed: [List<u8>]) -> Refreshed {
-  refresh(io.Folder.open_to_read("docs"), Index.read(last), changed)
+fn refreshed(last: [u8], changed: [List<u8>], is_from_lines: Bool = true) -> Refreshed {
+  refresh(io.Folder.open_to_read("docs"), Index.read(last), changed, is_from_lines)
 }
 
 // Flips a bit at each of these positions among the blocks.

@@ -23,6 +23,13 @@ pub fn stat_at(top: io.Folder, place: [u8]) -> io.Stat? {
   }
 }
 
+// Fails for the names that `stat_at` lets pass, where no line end can be to blame for them.
+pub fn refuse_invalid_returns(top: io.Folder, places: [List<u8>]) {
+  for place in places {
+    if place.ends_with("\r") { _ = top.stat(name_of(place)) }
+  }
+}
+
 // Each place above this one has to be a folder.
 pub fn is_folder(top: io.Folder, place: [u8]) -> Bool { top.stat(name_of(place))?.kind == :folder }
 

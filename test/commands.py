@@ -61,6 +61,8 @@ run("lookup", "memo\r", "-i", "index", code=1)
 make_file("docs/late.txt", 4)
 assert "./late.txt" in run("refresh", "docs", "-", "-i", "index", "-z", input=b"late.txt\r\0", code=1)
 run("refresh", "docs", "-", "-i", "index", input=b"late.txt\r\n")
+run("refresh", "docs", "-", "-i", "index", input=b"n" * 255 + b"\r\n")
+assert "invalid" in run("refresh", "docs", "-", "-i", "index", "-z", input=b"n" * 255 + b"\r\0", code=2)
 
 # A refresh says so if it can't keep the stride, but an empty index had none.
 make_file("small/a.txt", 3)
