@@ -5,6 +5,8 @@ pub type Amount = Int where it >= 0
 // All that's beneath a folder, at any depth.
 pub data Totals { bytes: Amount = 0, files: Amount = 0, folders: Amount = 0 }
 
+pub fn Totals.shown(self) -> Text { "bytes={@bytes} files={@files} folders={@folders}" }
+
 // A file's time is in whole seconds since 1970.
 pub type Details = file(size: Amount, modified: Int) | folder(Totals)
 

@@ -3,6 +3,7 @@ import cli
 import io
 import system
 import ./change_list
+import ./differences
 import ./entries { Details, Stride }
 import ./index { Index }
 import ./index_file
@@ -149,7 +150,7 @@ fn run_rebuild(index_path: Path, folder: Path, stride: Stride) {
 fn describe(details: Details) -> Text {
   match details {
     :file(size, modified) => "bytes={size} modified={modified}"
-    :folder(totals) => "bytes={totals.bytes} files={totals.files} folders={totals.folders}"
+    :folder(totals) => totals.shown()
   }
 }
 
@@ -181,13 +182,15 @@ fn report(exit_code: u8, message: Str) -> u8 {
   io.report(exit_code, "refresher: {system.unquoted_line(message)}")
 }
 
+fn report_mismatch(mismatch: verify.Mismatch) -> u8 {
+  exit_code = report(1, "{mismatch}. The index wasn't changed")
+  if mismatch is :unlisted_changes(missed) { _ = Stderr.write(differences.lines(missed)) }
+  exit_code
+}
+
 fn main() -> u8 {
   options = cli.read<Options>("refresher") catch e { return cli.report(e) }
   run(options) catch e {
-    if e is verify.Mismatch(_) {
-      report(1, "{e}. The index wasn't changed")
-    } else {
-      report(2, "{e}")
-    }
+    if e is verify.Mismatch(mismatch) { report_mismatch(mismatch) } else { report(2, "{e}") }
   }
 }

@@ -60,6 +60,11 @@ pub fn everything() -> Span { folder_span("") }
 
 pub fn is_folder(path: [u8]) -> Bool { path.ends_with("/") }
 
+// Whether `outer` is this very path, or a folder above it.
+pub fn covers(outer: [u8], path: [u8]) -> Bool {
+  outer == path or (is_folder(outer) and path.starts_with(outer))
+}
+
 // The folder that holds this file or folder. The top's is empty.
 pub fn parent(path: [u8]) -> [u8] {
   claim path.starts_with(result) and (result.size < path.size or path.is_empty())

@@ -1,5 +1,6 @@
 // Entries for the tests of several modules.
 import crc
+import ./differences { Difference }
 import ./entries { Amount, Entry, Totals }
 import ./tree as trees
 
@@ -69,4 +70,34 @@ pub fn tree_of(leaves: [Leaf]) -> List<Entry> {
   }
 
   tree.sorted_by(entry => entry.path[..])
+}
+
+// What a report should have, about just the paths that are compared.
+pub fn slow_differences(
+  was: [Entry],
+  now: [Entry],
+  is_compared: fn([u8]) -> Bool,
+) -> List<Difference> {
+  var all = List<Difference>()
+  for entry in was {
+    if not now.any(other => other.path == entry.path) {
+      all.push(Difference { path: entry.path, kind: :removed(entry.details) })
+    }
+  }
+
+  for entry in now {
+    earlier = was.first_where(other => other.path == entry.path) else {
+      all.push(Difference { path: entry.path, kind: :added(entry.details) })
+      continue
+    }
+
+    if entry != earlier and (entry.details, earlier.details) is (:file(size, _), :file(had, _)) {
+      all.push(Difference { path: entry.path, kind: :changed(size, had) })
+    }
+  }
+
+  all.retain(line => is_compared(line.path))
+  folders = all.map(line => copy line.path).filter(path => path.ends_with("/"))
+  all.retain(line => not folders.any(path => line.path.starts_with(path) and line.path != path))
+  all.sorted_by(line => line.path[..])
 }

@@ -1,19 +1,23 @@
 // Checks a refreshed index against the old code.
 import grants
 import system
+import ./differences { Difference }
 import ./entries { Entry, Stride }
 import ./index { Index }
 import ./old_indexer { OldIndexer }
 import ./patch { Patched }
 import ./paths
 
-pub type Mismatch = unlisted_change(List<u8>) | other_bytes | wrong_lookup(List<u8>)
+pub type Mismatch = unlisted_changes(Missed) | other_bytes | wrong_lookup(List<u8>)
+pub type Missed = List<Difference> where it.size > 0
 
 pub Mismatch is Shown {
   fn text(self) -> Text {
     match self {
-      :unlisted_change(path) =>
-        "a full rebuild differs at {paths.shown(path)}, so the change list seems to be incomplete"
+      :unlisted_changes(missed) => {
+        first = paths.shown(missed[0].path)
+        "a full rebuild differs at {first}, so the change list seems to be incomplete"
+      }
       :other_bytes => "a full rebuild has the same files, but other bytes"
       :wrong_lookup(path) => "the old lookups give the wrong answer for {paths.shown(path)}"
     }
@@ -52,8 +56,9 @@ pub fn against_rebuild(file: [u8], folder: Path, stride: Stride) {
   rebuilt = old_indexer.rebuild(folder, stride)
   if rebuilt[..] == file { return }
   (some(ours), some(theirs)) = (listing(file), listing(rebuilt)) else fail Mismatch.other_bytes
-  path = first_difference(ours, theirs) else fail Mismatch.other_bytes
-  fail Mismatch.unlisted_change(path)
+  missed = differences.between(ours, theirs)
+  if missed.is_empty() { fail Mismatch.other_bytes }
+  fail Mismatch.unlisted_changes(missed)
 }
 
 // The old lookups have to find each entry of the opened blocks, and none that was removed.
@@ -95,18 +100,4 @@ fn listing(file: [u8]) -> List<Entry>? {
   }
 
   found
-}
-
-// Totals are passed over, since the top's would differ for nearly any change.
-fn first_difference(ours: [Entry], theirs: [Entry]) -> List<u8>? {
-  for at, our in ours {
-    their = theirs.get(at) else return our.path
-    if our.path != their.path {
-      return if our.path < their.path { our.path } else { their.path }
-    }
-
-    if our.details is :file(_, _) and our.details != their.details { return our.path }
-  }
-
-  (try theirs.get(ours.size)).path
 }

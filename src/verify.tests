@@ -16,10 +16,10 @@ test "a mismatch names the first path that was added, removed or changed" {
   var without = copy tree, changed = copy tree
   _ = without.remove(at)
   changed[at].details = :file(9, 9)
-  expected = Mismatch.unlisted_change(tree[at].path)
   for (ours, theirs) in [(copy tree, copy without), (without, copy tree), (tree, changed)] {
     compare(built(ours), theirs) catch Mismatch(found) {
-      expect found == expected
+      expect found is :unlisted_changes([only]) and only.path == tree[at].path
+      expect "{found}".contains("differs at {paths.shown(tree[at].path)},")
       continue
     }
 

@@ -2,7 +2,7 @@
 """Tries each command of the built program on a real folder."""
 import os
 
-from helpers import make_file, read, rebuilt, run
+from helpers import make_file, outputs, read, rebuilt, run
 
 make_file("docs/a/b", 300, modified=-1)
 make_file("docs/c", 1, modified=5)
@@ -33,6 +33,7 @@ before = read("index")
 assert run("refresh", "docs", "-", "-i", "index", input=b"a/new\n", code=1) == (
     "refresher: a full rebuild differs at ./c, so the change list seems to be incomplete. "
     "The index wasn't changed\n"
+    "removed ./c bytes=1\n"
 )
 assert read("index") == before
 assert run("refresh", "docs", "-", "-i", "index", input=b"a/new\nc\nlink/secret\n") == (
@@ -63,6 +64,21 @@ assert "./late.txt" in run("refresh", "docs", "-", "-i", "index", "-z", input=b"
 run("refresh", "docs", "-", "-i", "index", input=b"late.txt\r\n")
 run("refresh", "docs", "-", "-i", "index", input=b"n" * 255 + b"\r\n")
 assert "invalid" in run("refresh", "docs", "-", "-i", "index", "-z", input=b"n" * 255 + b"\r\0", code=2)
+
+# A failed check goes on to show all that the list missed, and nothing that it had.
+for name, size in [("a.txt", 6), ("letters/ann.txt", 2), ("old/x", 6), ("old/sub/y", 8), ("plan", 1)]:
+    make_file(f"earlier/{name}", size)
+for name, size in [("a.txt", 9), ("letters/bo.txt", 8), ("plan.txt", 2), ("plan/2027/q1", 4)]:
+    make_file(f"later/{name}", size)
+run("rebuild", "earlier", "-i", "missed")
+assert outputs("refresh", "later", "-", "-i", "missed", input=b"letters\nold\nplan.txt\n", code=1) == (
+    b"",
+    b"refresher: a full rebuild differs at ./a.txt, so the change list seems to be incomplete. "
+    b"The index wasn't changed\n"
+    b"changed ./a.txt bytes=9 was=6\n"
+    b"removed ./plan bytes=1\n"
+    b"added ./plan/ bytes=4 files=1 folders=1\n",
+)
 
 # A refresh says so if it can't keep the stride, but an empty index had none.
 make_file("small/a.txt", 3)

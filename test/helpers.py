@@ -3,11 +3,16 @@ import os
 import subprocess
 
 
-def run(*arguments, input=b"", code=0):
-    """Runs the program, checks its exit code, and returns all that it printed."""
+def outputs(*arguments, input=b"", code=0):
+    """Runs the program, checks its exit code, and returns its standard output and error."""
     done = subprocess.run([os.environ["PROGRAM"], *arguments], input=input, capture_output=True)
     assert done.returncode == code, done
-    return (done.stdout + done.stderr).decode()
+    return done.stdout, done.stderr
+
+
+def run(*arguments, input=b"", code=0):
+    """The same, but it returns all that was printed as one text."""
+    return b"".join(outputs(*arguments, input=input, code=code)).decode()
 
 
 def make_file(path, size, modified=1_700_000_000):
