@@ -189,6 +189,19 @@ pub fn Index.held_among(self, asked: Set<List<u8>>) -> Set<List<u8>> {
   held
 }
 
+// Returns the entries at these paths, in order, apart from any that were in a damaged block.
+pub fn Index.entries_in(self, wanted: Spans) -> List<Entry> {
+  var found = List<Entry>()
+  for slot in @slots {
+    :intact(block) = slot else continue
+    var held = block.entries()
+    held.retain(entry => wanted.has(entry.path))
+    found.append(held)
+  }
+
+  found
+}
+
 data Header { stride: Stride, block_count: u64, table_offset: Size, table_checksum: u32 }
 
 fn read_header(file: [u8]) -> Header {

@@ -30,20 +30,40 @@ pub fn replace<E>(
 
   claim never uses files except [files.read, io.update]
 
-  // A save follows a link to a file that's missing, but `is_within` doesn't.
-  target = file_details.resolve_link(index)
-  if io.is_within(target, folder) { fail Refusal.inside_folder }
+  target = outside_target(index, folder)
 
   // A new index is private from the start. `update_private` would also undo the user's chmod.
   system.private_file_modes()
   var summary = ""
   io.update(target, contents => {
     last = contents else []
-    if not magic.starts_with(last.first_items(magic.size)) { fail Refusal.not_an_index }
+    refuse_document(last)
     (file, text) = make(last)
     summary = text
     file
   })
 
   summary
+}
+
+// Returns the index of `folder`, which is empty if there's none. It refuses what `replace` does,
+// but doesn't wait for a turn, since that's a file too.
+pub fn read(index: Path, folder: Path) -> List<u8> {
+  target = outside_target(index, folder)
+  stat = io.stat(target) else return []
+  if stat.kind is not (:file | :folder) { fail io.error(target, :not_file) }
+  last = io.read(target)
+  refuse_document(last)
+  last
+}
+
+fn outside_target(index: Path, folder: Path) -> Path {
+  // A save follows a link to a file that's missing, but `is_within` doesn't.
+  target = file_details.resolve_link(index)
+  if io.is_within(target, folder) { fail Refusal.inside_folder }
+  target
+}
+
+fn refuse_document(contents: [u8]) {
+  if not magic.starts_with(contents.first_items(magic.size)) { fail Refusal.not_an_index }
 }

@@ -3,6 +3,7 @@ import cli
 import io
 import system
 import ./change_list
+import ./changes
 import ./differences
 import ./entries { Details, Stride }
 import ./index { Index }
@@ -21,6 +22,7 @@ data Options {
 type Command =
   | refresh(folder: cli.File, changes: cli.FileOrDash, Refresh)  // update it for the listed paths
   | rebuild(folder: cli.File, Rebuild)  // write the whole index with the old builder
+  | changes(folder: cli.File)  // show how the folder differs from the index
   | lookup(path: cli.Setting)  // show a file or a folder, by the old lookups
 
 data Refresh {
@@ -53,8 +55,8 @@ fn read_changes(file: Path?, separator: u8) -> List<List<u8>> {
   }
 }
 
-fn run_refresh(index_path: Path, folder: Path, changes: Path?, settings: Refresh) {
-  changed = read_changes(changes, if settings.null { 0 } else { '\n' })
+fn run_refresh(index_path: Path, folder: Path, list: Path?, settings: Refresh) {
+  changed = read_changes(list, if settings.null { 0 } else { '\n' })
   summary =
     index_file.replace(index_path, folder, last => next_index(folder, last, changed, settings))
   Console.print(summary)
@@ -147,6 +149,15 @@ fn run_rebuild(index_path: Path, folder: Path, stride: Stride) {
   Console.print(summary)
 }
 
+fn run_changes(index_path: Path, folder: Path) -> u8 {
+  claim never uses files except [files.read]
+
+  last_file = index_file.read(index_path, folder)
+  found = changes.compare(io.Folder.open_to_read(folder), Index.read(last_file))
+  io.with_stdout(add => add(found.shown()))
+  if found.is_clean() { 0 } else { 1 }
+}
+
 fn describe(details: Details) -> Text {
   match details {
     :file(size, modified) => "bytes={size} modified={modified}"
@@ -169,9 +180,10 @@ fn run_lookup(index_path: Path, given: [u8]) -> u8 {
 fn run(options: Options) -> u8 {
   index_path = options.index.path()
   match options.command {
-    :refresh(folder, changes, settings) =>
-      run_refresh(index_path, folder.path(), changes.path(), settings)
+    :refresh(folder, list, settings) =>
+      run_refresh(index_path, folder.path(), list.path(), settings)
     :rebuild(folder, settings) => run_rebuild(index_path, folder.path(), settings.stride)
+    :changes(folder) => return run_changes(index_path, folder.path())
     :lookup(path) => return run_lookup(index_path, system.raw_name_bytes(path.text()))
   }
 

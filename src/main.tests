@@ -263,3 +263,89 @@ test "with -z, a name that the disk can't hold fails, even with a carriage retur
     expect run_command(refresh_command("-"), input: "b/{name}\r\n").exit_code == 0
   })
 }
+
+// The index is of `before`, and `docs` is what that has become.
+fn with_two_folders(scene: fn()) {
+  files = [
+    ("before/a.txt", "Hello\n"),
+    ("before/letters/ann.txt", "Hi"),
+    ("before/old/x", "Hello\n"),
+    ("before/old/sub/y", "Goodbye\n"),
+    ("before/plan", "p"),
+    ("docs/a.txt", "Hello Bo\n"),
+    ("docs/letters/bo.txt", "Goodbye\n"),
+    ("docs/letters/odd\nname", "abc"),
+    ("docs/plan.txt", "pp"),
+    ("docs/plan/2027/q1", "four"),
+  ]
+
+  scenarios.run(main, autostart: false, files: files.map(x => (x.0, x.1.bytes)), () => {
+    expect run_command("refresh before - -i index --no-check").exit_code == 0
+    scene()
+  })
+}
+
+fn out_of_date(stdout: Str) -> CommandResult { CommandResult { exit_code: 1, stdout } }
+
+test "changes has a line for each difference, and then the counts" with scenarios {
+  with_two_folders(() => {
+    expect run_command("changes docs -i index") == out_of_date("""
+      changed ./a.txt bytes=9 was=6
+      removed ./letters/ann.txt bytes=2
+      added ./letters/bo.txt bytes=8
+      added ./letters/odd\u{fffd}name bytes=3
+      removed ./old/ bytes=14 files=2 folders=1
+      removed ./plan bytes=1
+      added ./plan.txt bytes=2
+      added ./plan/ bytes=4 files=1 folders=1
+      4 added, 1 changed, 3 removed, 0 blocks damaged
+
+      """)
+    expect run_command("changes before -i index")
+      == CommandResult { exit_code: 0, stdout: "0 added, 0 changed, 0 removed, 0 blocks damaged\n" }
+  })
+}
+
+// It has a block each for /, /b, /m and /t, and the third is damaged.
+const damaged_index = "FOLDIDX1\x01\0\0\0\x04\0\0\0\0\0\0\0<\0\0\0\0\0\0\0EC\x19V/l:H"
+  + "\0\x01/C\x03\0\0\x02/b9d\0\x02/m\x0c*\0\x02/t\x02X"
+  + "$\x06\x01!W\x02-\x01/*\x06\x01\x1ez[<\x02/b0\x06\x01\x06V>`\x02/m6\x06\x01c6-7\x02/t"
+
+fn with_damaged_index(scene: fn()) {
+  files = [("docs/c", "cc"), ("docs/m", "m"), ("docs/n", "nnn"), ("docs/u", "uuuu")]
+  scenarios.run(main, autostart: false, files: files.map(x => (x.0, x.1.bytes)), () => {
+    write_file("index", damaged_index)
+    scene()
+  })
+}
+
+test "the paths of a damaged block get no line" with scenarios {
+  with_damaged_index(() => {
+    expect run_command("changes docs -i index") == out_of_date("""
+      removed ./b bytes=57
+      added ./c bytes=2
+      removed ./t bytes=2
+      added ./u bytes=4
+      2 added, 0 changed, 2 removed, 1 blocks damaged
+
+      """)
+  })
+}
+
+test "an index is of no use if it's missing, or its header or table is damaged" with scenarios {
+  with_damaged_index(() => {
+    expect run_command("changes docs -i {each("none", "no/folder")}")
+      == out_of_date("no usable index\n")
+    write_file("index", damaged_index[..each(0, 3, 35, 36, damaged_index.size - 1)])
+    expect run_command("changes docs -i index") == out_of_date("no usable index\n")
+    expect run_command("changes missing -i index") == refusal(`"missing": no such file or folder`)
+  })
+}
+
+test "changes refuses the index files that a refresh does" with scenarios {
+  with_tool(() => {
+    index = each("letter", "docs/b/index", "docs/a.txt")
+    refused = run_command("changes docs -i {index}")
+    expect refused.exit_code == 2 and refused == run_command("refresh docs - -i {index}")
+  })
+}

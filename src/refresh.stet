@@ -132,7 +132,7 @@ fn start_over(top: io.Folder, last: Index) -> Refreshed {
   everything = Spans.of([paths.everything()])
   scanned = scan.entries_at(top, "", everything)
   spec all_scanned = scanned
-  found = in_order(scanned)
+  found = scan.in_order(scanned)
   blank = Index.blank(last.stride)
   spec nothing = List<Entry>()
   prove blank.was_built_from(nothing) and is_tree(nothing)
@@ -292,18 +292,7 @@ fn read_stale(top: io.Folder, places: [List<u8>], damaged: [Span], stale: Spans)
   }
 
   if not damaged.is_empty() { scanned.append(scan.entries_at(top, "", Spans.of(damaged))) }
-  in_order(scanned)
-}
-
-// Keeps one entry for each path.
-fn in_order(take found: List<Entry>) -> List<Entry> {
-  claim are_in_order(result)
-  claim every entry in result { (old found).has(entry) }
-  claim every entry in old found { has_path(result, entry.path) }
-
-  found.sort_by(entry => entry.path[..])
-  found.dedup_by(entry => entry.path[..])
-  found
+  scan.in_order(scanned)
 }
 
 // A list may name only the files in a folder that was made, removed or replaced by a link. So each

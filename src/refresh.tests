@@ -1,99 +1,13 @@
-import file_details
-import system { FakeDisk, FileTime }
+import system { FakeDisk }
+import ./disks { Positions, Step, Steps, all_entries, damage, rebuilt, take_steps }
 import ./old_indexer { OldIndexer }
 import ./samples { Leaf, Names, SmallStride }
 
 with Fs, Disk, FileInfo, FileControl = FakeDisk.new()
 
-type Step =
-  | write(Names, size: u8, modified: u8)
-  | make_folder(Names)
-  | remove(Names)
-  | link(Names)
-  | move(Names, Names)
-
-type Steps = List<Step> where it.size <= 12
-
-fn on_disk(names: [samples.Name]) -> Path { system.any_path("docs/{samples.joined(names)}") }
-
-// Removes what's at this path, and makes sure that all above it are folders.
-fn make_room(names: [samples.Name]) {
-  for depth in 1..names.size {
-    if io.stat_no_follow(on_disk(names[..depth]))?.kind != :folder {
-      io.remove(on_disk(names[..depth]), durable: false)
-      io.make_folders(on_disk(names[..depth]), durable: false)
-    }
-  }
-
-  io.remove_tree(on_disk(names), durable: false)
-}
-
-// Returns a change list, which doesn't name the folders that were made along the way.
-fn take_steps(steps: [Step]) -> List<List<u8>> {
-  io.make_folders("docs")
-  var changed = List<Names>()
-  for step in steps {
-    match step {
-      :write(names, size, modified) => {
-        make_room(names)
-        io.save(on_disk(names), List.filled(size, u8(0)), durable: false)
-        time = FileTime.from_seconds(modified)
-        file_details.set_times(on_disk(names), time, time)
-        changed.push(names)
-      }
-      :make_folder(names) => {
-        make_room(names)
-        io.make_folders(on_disk(names), durable: false)
-        changed.push(names)
-      }
-      :remove(names) => {
-        make_room(names)
-        changed.push(names)
-      }
-      :link(names) => {
-        make_room(names)
-        file_details.make_symlink(".", on_disk(names))
-        changed.push(names)
-      }
-      :move(from, to) => if all_entries()
-          .any(entry => entry.path == "/{samples.joined(from)}/".bytes) {
-        io.rename(on_disk(from), "moving", durable: false)
-        make_room(to)
-        io.rename("moving", on_disk(to), durable: false)
-        changed += [copy from, copy to]
-      }
-    }
-  }
-
-  changed.map(names => "/{samples.joined(names)}".into_bytes())
-}
-
-// This lists the disk without the scan module.
-fn all_entries() -> List<Entry> {
-  var found: List<Entry> = [samples.folder("/")]
-  for entry in io.walk("docs", _ => true) {
-    if entry.stat.kind is :folder { found.push(samples.folder("/{entry.name}/")) }
-    if entry.stat.kind is :file {
-      found.push(samples.file("/{entry.name}", entry.stat.size, entry.stat.modified.seconds))
-    }
-  }
-
-  found
-}
-
-fn rebuilt(stride: Int) -> List<u8> { OldIndexer.build_from(all_entries(), stride) }
-
 fn refreshed(last: [u8], changed: [List<u8>], is_from_lines: Bool = true) -> Refreshed {
   refresh(io.Folder.open_to_read("docs"), Index.read(last), changed, is_from_lines)
 }
-
-// Flips a bit at each of these positions among the blocks.
-fn damage(edit file: List<u8>, positions: [u16]) {
-  size = Int(file.load_le64(20)) - index.header_size
-  for position in positions { file[index.header_size + Int(position) % size] ^= 1 }
-}
-
-type Positions = List<u16> where it.size <= 3
 
 test "a complete list gives the old builder's bytes, whichever blocks are damaged" (
   first: Steps,

@@ -3,7 +3,7 @@
 import file_trees { WalkAction, WalkEntry }
 import io
 import system
-import ./entries { Entry, Totals }
+import ./entries { Entry, Totals, are_in_order, has_path }
 import ./paths { name_of }
 import ./spans { Spans }
 import ./tree
@@ -59,6 +59,17 @@ pub fn entries_at(top: io.Folder, place: [u8], wanted: Spans) -> List<Entry> {
   walk(top.subfolder(name_of(place)), paths.folder_at(place), wanted)
 }
 
+// Keeps one entry for each path.
+pub fn in_order(take found: List<Entry>) -> List<Entry> {
+  claim are_in_order(result)
+  claim every entry in result { (old found).has(entry) }
+  claim every entry in old found { has_path(result, entry.path) }
+
+  found.sort_by(entry => entry.path[..])
+  found.dedup_by(entry => entry.path[..])
+  found
+}
+
 // Each scan so far gave what it was asked for of this tree. That depends on the disk, so other
 // claims take it as a condition.
 pub spec fn has_seen(folder: [Entry]) -> Bool {
@@ -67,9 +78,7 @@ pub spec fn has_seen(folder: [Entry]) -> Bool {
 
 pub spec fn is_scan_of(folder: [Entry], place: [u8], wanted: Spans, found: [Entry]) -> Bool {
   (every entry in found { tree.has_like(folder, entry) }) and every entry in folder {
-    if wanted.holds(entry.path) and paths.is_at(entry.path, place) {
-      entries.has_path(found, entry.path)
-    }
+    if wanted.holds(entry.path) and paths.is_at(entry.path, place) { has_path(found, entry.path) }
   }
 }
 
@@ -87,7 +96,7 @@ spec fn are_wanted(found: [Entry], wanted: Spans) -> Bool {
 // `start` is the folder's own path.
 fn walk(folder: io.Folder, start: [u8], wanted: Spans) -> List<Entry> {
   claim if succeeds { are_wanted(result, wanted) }
-  claim if succeeds and wanted.holds(start) { entries.has_path(result, start) }
+  claim if succeeds and wanted.holds(start) { has_path(result, start) }
 
   var found = List<Entry>()
   if wanted.has(start) { found.push(folder_entry(start)) }
