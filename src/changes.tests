@@ -1,11 +1,13 @@
 import file_details
 import system { FakeDisk }
 import ./disks { Positions, Steps, all_entries, damage, rebuilt, take_steps }
-import ./samples { SmallStride }
+import ./samples { Names, SmallStride }
 
 with Fs, Disk, FileInfo, FileControl = FakeDisk.new()
 
-fn compared(last: [u8]) -> Report { compare(io.Folder.open_to_read("docs"), Index.read(last)) }
+fn compared(last: [u8], places: [Text] = [""]) -> Report {
+  compare(io.Folder.open_to_read("docs"), Index.read(last), places.map(place => copy place.bytes))
+}
 
 // The old builder adds up the totals.
 fn tree_on_disk() -> List<Entry> {
@@ -72,4 +74,73 @@ test "a folder that can't be read is a failure, and isn't taken to be empty" {
   last = rebuilt(1)
   file_details.chmod("docs/a", 0)
   expect compared(last) fails io.Error { reason: :denied, .. }
+}
+
+// A place may be that of an entry from before or after the changes, which random names seldom are.
+type Choice = named(Names) | of_entry(u8)
+type Choices = List<Choice> where 1 <= it.size <= 4
+
+test "places limit the report to what's at or beneath them" (
+  first: Steps,
+  then: Steps,
+  choices: Choices,
+  positions: Positions,
+  stride: SmallStride,
+) {
+  _ = take_steps(first)
+  (was, sound) = (tree_on_disk(), rebuilt(stride))
+  var last = copy sound
+  damage(edit last, positions)
+  _ = take_steps(then)
+  (now, lost) = (tree_on_disk(), spoiled(sound, last))
+  known = (was + now).map(entry => "{entry.path.utf8_lossy().trim_suffix("/")}")
+  places = choices.map(choice => match choice {
+    :named(names) => "/{samples.joined(names)}"
+    :of_entry(at) => copy known[Int(at) % known.size]
+  })
+
+  links = io.walk("docs", _ => true).map(entry => "/{entry.name}")
+  for place in places {
+    if known.has(place) or links.has(place) { continue }
+    if lost.any(span => span.has(place) or span.has("{place}/")) { continue }
+    expect compared(last, places) fails NotFound(failure) and failure.place == place.bytes
+    return
+  }
+
+  expected = samples.slow_differences(was, now, path => {
+    places.any(place => path == place.bytes or path.starts_with("{place}/"))
+      and not lost.any(span => span.has(path))
+  })
+
+  expect compared(last, places) == :compared(expected, lost.size)
+}
+
+test "the rest of the folder isn't read, and the rest of the index isn't decoded" {
+  last = with_senseless_block()
+  _ = take_steps([:write([:a, :a], 5, 0), :write([:a, :b, :a], 1, 0)])
+  file_details.chmod("docs/a/b", 0)
+  file_details.chmod("docs", 0o500)
+  expect compared(last, ["/a/a", "/b"]).shown()
+    == "changed ./a/a bytes=5 was=1\n0 added, 1 changed, 0 removed, 0 blocks damaged\n"
+}
+
+test "a place isn't reached through a link" {
+  _ = take_steps([:write([:a, :b], 1, 0), :write([:b], 2, 0)])
+  last = rebuilt(1)
+  _ = take_steps([:link([:a]), :link([:after_slash])])
+  expect compared(last, ["/a/b", "/a0"]).shown()
+    == "removed ./a/b bytes=1\n0 added, 0 changed, 1 removed, 0 blocks damaged\n"
+  expect compared(last, [each("/a0/b", "/a/a0", "/b/a")]) fails NotFound { .. }
+}
+
+test "a place has to be spelled just so, even if the disk ignores case" {
+  Fs.ignores_case = true
+  _ = take_steps([:write([:a, :b], 1, 0), :write([:accented], 2, 0)])
+  last = rebuilt(1)
+  io.rename("docs/a/b", "docs/a/B")
+  expect compared(last, ["/a/b"]).shown().starts_with("removed ./a/b bytes=1\n0 added")
+  expect compared(last, ["/a/B"]).shown().starts_with("added ./a/B bytes=1\n1 added, 0 changed, 0")
+  expect compared(last, [each("/A", "/A/B", "/e\u{301}", "/" + "n".repeat(256))]) fails NotFound {
+    ..,
+  }
 }

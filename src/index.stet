@@ -189,11 +189,13 @@ pub fn Index.held_among(self, asked: Set<List<u8>>) -> Set<List<u8>> {
   held
 }
 
-// Returns the entries at these paths, in order, apart from any that were in a damaged block.
+// Returns the entries at these paths, in order, apart from any that were in a damaged block. It
+// decodes only the blocks that could hold one.
 pub fn Index.entries_in(self, wanted: Spans) -> List<Entry> {
   var found = List<Entry>()
   for slot in @slots {
     :intact(block) = slot else continue
+    if not wanted.meets(block.row.span) { continue }
     var held = block.entries()
     held.retain(entry => wanted.has(entry.path))
     found.append(held)

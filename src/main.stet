@@ -22,7 +22,7 @@ data Options {
 type Command =
   | refresh(folder: cli.File, changes: cli.FileOrDash, Refresh)  // update it for the listed paths
   | rebuild(folder: cli.File, Rebuild)  // write the whole index with the old builder
-  | changes(folder: cli.File)  // show how the folder differs from the index
+  | changes(folder: cli.File, path: List<cli.Setting>)  // show how the folder differs from it
   | lookup(path: cli.Setting)  // show a file or a folder, by the old lookups
 
 data Refresh {
@@ -149,11 +149,17 @@ fn run_rebuild(index_path: Path, folder: Path, stride: Stride) {
   Console.print(summary)
 }
 
-fn run_changes(index_path: Path, folder: Path) -> u8 {
+fn place_of(path: cli.Setting) -> List<u8> {
+  given = system.raw_name_bytes(path.text())
+  paths.parse_place(given) else fail BadPath { source: "PATH", given }
+}
+
+fn run_changes(index_path: Path, folder: Path, given: [cli.Setting]) -> u8 {
   claim never uses files except [files.read]
 
+  places: List<List<u8>> = if given.is_empty() { [[]] } else { given.map(place_of) }
   last_file = index_file.read(index_path, folder)
-  found = changes.compare(io.Folder.open_to_read(folder), Index.read(last_file))
+  found = changes.compare(io.Folder.open_to_read(folder), Index.read(last_file), places)
   io.with_stdout(add => add(found.shown()))
   if found.is_clean() { 0 } else { 1 }
 }
@@ -165,8 +171,7 @@ fn describe(details: Details) -> Text {
   }
 }
 
-fn run_lookup(index_path: Path, given: [u8]) -> u8 {
-  place = paths.parse_place(given) else fail BadPath { source: "PATH", given }
+fn run_lookup(index_path: Path, place: [u8]) -> u8 {
   candidates = [copy place, paths.folder_at(place)]
   for at, answer in OldIndexer.look_up(io.read(index_path), candidates) {
     details = answer else continue
@@ -183,8 +188,8 @@ fn run(options: Options) -> u8 {
     :refresh(folder, list, settings) =>
       run_refresh(index_path, folder.path(), list.path(), settings)
     :rebuild(folder, settings) => run_rebuild(index_path, folder.path(), settings.stride)
-    :changes(folder) => return run_changes(index_path, folder.path())
-    :lookup(path) => return run_lookup(index_path, system.raw_name_bytes(path.text()))
+    :changes(folder, given) => return run_changes(index_path, folder.path(), given)
+    :lookup(path) => return run_lookup(index_path, place_of(path))
   }
 
   0

@@ -349,3 +349,30 @@ test "changes refuses the index files that a refresh does" with scenarios {
     expect refused.exit_code == 2 and refused == run_command("refresh docs - -i {index}")
   })
 }
+
+test "PATHs limit the report, and each has to be in the folder or the index" with scenarios {
+  with_two_folders(() => {
+    expect run_command("changes docs plan/2027 ./old/sub/ old/sub/y -i index") == out_of_date("""
+      removed ./old/sub/ bytes=8 files=1 folders=0
+      added ./plan/2027/ bytes=4 files=1 folders=0
+      1 added, 0 changed, 1 removed, 0 blocks damaged
+
+      """)
+    expect run_command("changes docs letters docs/letters -i index")
+      == refusal("./docs/letters is in neither the folder nor the index")
+    expect run_command("changes docs ../before -i index") == refusal(
+      "PATH: expected a path relative to the folder, with no .. in it, but got ../before"
+    )
+  })
+}
+
+test "a PATH may be in a damaged block, and damage elsewhere is counted too" with scenarios {
+  with_damaged_index(() => {
+    expect run_command("changes docs {each("m", "p/q")} -i index")
+      == out_of_date("0 added, 0 changed, 0 removed, 1 blocks damaged\n")
+    expect run_command("changes docs c -i index")
+      == out_of_date("added ./c bytes=2\n1 added, 0 changed, 0 removed, 1 blocks damaged\n")
+    expect run_command("changes docs d -i index")
+      == refusal("./d is in neither the folder nor the index")
+  })
+}

@@ -83,6 +83,11 @@ pub fn Spans.touches(self, folder: [u8]) -> Bool {
   span.from[..] <= folder or span.from.starts_with(folder)
 }
 
+// Whether the set has any path of this span.
+pub fn Spans.meets(self, other: Span) -> Bool {
+  @first_ending_after(other.from) is some(span) and span.from < other.to
+}
+
 fn Spans.first_ending_after(self, path: [u8]) -> read Span? {
   claim if result is some(span) { @sorted.has(span) and path < span.to[..] }
   claim every other in @sorted {

@@ -32,6 +32,12 @@ pub fn Spellings.exact_part(edit self, top: io.Folder, place: [u8]) -> List<u8> 
   if not place.is_empty() and @is_misspelled(top, folder, place) { folder } else { place }
 }
 
+// Whether the folder has something at this place, spelled just so, and not by way of a link.
+pub fn Spellings.is_there(edit self, top: io.Folder, place: [u8]) -> Bool {
+  stat = top.stat(name_of(place)) catch io.Error { reason: :link | :invalid, .. } { none }
+  stat is not none and @exact_part(top, place)[..] == place
+}
+
 // Whether the disk finds something at this place by a name that `folder`, just above, doesn't list.
 fn Spellings.is_misspelled(edit self, top: io.Folder, folder: [u8], place: [u8]) -> Bool {
   name = place[folder.size + 1..]
