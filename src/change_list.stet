@@ -1,4 +1,4 @@
-// Reads the list of changed paths.
+// Reads and writes the list of changed paths.
 must not panic
 
 import ./paths
@@ -56,6 +56,43 @@ spec fn stands_for(item: [u8], path: [u8], separator: u8) -> Bool {
   path.size > 0 and (item == path or (separator == '\n' and item == path + ['\r']))
 }
 
+// Returns a list that covers each of these paths of an index. It's in order, and no item is at or
+// beneath another.
+pub fn write(changed: [[u8]], separator: u8) -> List<u8> {
+  var list = List<u8>()
+  for path in outermost(changed.map(path => carrier_of(path, separator))) {
+    list.push('.')
+    list.extend(path)
+    list.push(separator)
+  }
+
+  list
+}
+
+// The path itself if an item can carry it, and otherwise the nearest such folder above it.
+fn carrier_of(path: [u8], separator: u8) -> [u8] {
+  var carrier = path
+  while carrier.size > 1 and not can_carry(carrier, separator) { carrier = paths.parent(carrier) }
+  carrier
+}
+
+// A newline isn't the only obstacle: a line that ends in `/..\r` is refused.
+fn can_carry(path: [u8], separator: u8) -> Bool {
+  if path.has(separator) { return false }
+  places = parse(concat([".", path]), separator) catch _ { return false }
+  places.has(paths.without_slash(path))
+}
+
+fn outermost(take all: List<[u8]>) -> List<[u8]> {
+  all.sort()
+  var kept = List<[u8]>()
+  for path in all {
+    if not (kept.last() is some(last) and paths.covers(last, path)) { kept.push(path) }
+  }
+
+  kept
+}
+
 test "items end at the separator, or at the end" {
   expect parse("a\n\n./b/c/", '\n') == ["/a".bytes, "/b/c".bytes]
   expect parse("a\nb\0c\0", 0) == ["/a\nb".bytes, "/c".bytes]
@@ -71,4 +108,12 @@ test "a line that ends in a carriage return stands for two paths" {
   expect parse("\r\n", '\n') == ["/\r".bytes]
   expect parse("a\r\n\r\n..\r\n", '\n') fails BadItem { index: 2, .. }
   expect parse("a\r\0..\r", 0) == ["/a\r".bytes, "/..\r".bytes]
+}
+
+test "the nearest folder that an item can carry stands for a path that it can't" {
+  changed = ["/a/b", "/a/c\n/d\ne", "/a/f", "/a0\r", "/g/..\r", "/h/..\r/"].map(path => path.bytes)
+  expect write(changed, '\n') == "./a/\n./a0\r\n./g/\n./h/..\r/\n".bytes
+  expect write(changed, 0) == "./a/b\0./a/c\n/d\ne\0./a/f\0./a0\r\0./g/..\r\0./h/..\r/\0".bytes
+  expect write(["/a".bytes, "/b\n".bytes], '\n') == "./\n".bytes
+  expect write([each("/a/../b", "/a/./b", "/a//", "/a/b\0").bytes], 0) == "./a/\0".bytes
 }

@@ -1,5 +1,6 @@
 // Compares the folder with its index.
 import io
+import ./change_list
 import ./differences { Difference }
 import ./entries { Entry }
 import ./index { Index }
@@ -82,4 +83,22 @@ pub fn Report.shown(self) -> Text {
   removed = found.count(difference => difference.kind is :removed(_))
   differences.lines(found)
     + "{added} added, {changed} changed, {removed} removed, {damaged_blocks} blocks damaged\n"
+}
+
+// The report's paths, as a change list for a refresh.
+pub fn Report.listed(self, top: io.Folder, separator: u8) -> List<u8> {
+  :compared(found, _) = self else return change_list.write(["/".bytes], separator)
+  change_list.write(found.map(difference => path_to_list(top, difference)), separator)
+}
+
+// An index from another disk may have a name that this one can't hold, which a refresh would
+// refuse.
+fn path_to_list(top: io.Folder, difference: Difference) -> [u8] {
+  var path = difference.path[..]
+  if difference.kind is not :removed(_) { return path }
+  while path.size > 1 and not scan.can_ask_about(top, paths.without_slash(path)) {
+    path = paths.parent(path)
+  }
+
+  path
 }

@@ -1,6 +1,8 @@
 import file_details
 import system { FakeDisk }
 import ./disks { Positions, Steps, all_entries, damage, rebuilt, take_steps }
+import ./old_indexer { OldIndexer }
+import ./refresh
 import ./samples { Names, SmallStride }
 
 with Fs, Disk, FileInfo, FileControl = FakeDisk.new()
@@ -143,4 +145,59 @@ test "a place has to be spelled just so, even if the disk ignores case" {
   expect compared(last, [each("/A", "/A/B", "/e\u{301}", "/" + "n".repeat(256))]) fails NotFound {
     ..,
   }
+}
+
+fn list_for(last: [u8], separator: u8) -> List<u8> {
+  compared(last).listed(io.Folder.open_to_read("docs"), separator)
+}
+
+fn refreshed_by_list(last: [u8], separator: u8) -> List<u8> {
+  changed = change_list.parse(list_for(last, separator), separator)
+  top = io.Folder.open_to_read("docs")
+  refresh.refresh(top, Index.read(last), changed, separator != 0).patched.file
+}
+
+// Gives some files and folders names that are hard to put on a line.
+fn rename_oddly(positions: [u16]) {
+  names = ["new\nline", "..\r", ".\r", "\r", "a\r", "n".repeat(254) + "\r"]
+  for position in positions {
+    entries = all_entries()
+    path = entries[Int(position) % entries.size].path.utf8_lossy()
+    (folder, some(name)) = path.trim_suffix("/").cut_last('/') else continue
+    renamed = system.any_path("docs{folder}/{names[Int(position) % names.size]}")
+    if not io.exists(renamed) {
+      io.rename(system.any_path("docs{folder}/{name}"), renamed, durable: false)
+    }
+  }
+}
+
+test "the list gives the old builder's bytes, whatever the names and the damage" (
+  first: Steps,
+  renamed_first: Positions,
+  then: Steps,
+  renamed_then: Positions,
+  positions: Positions,
+  stride: SmallStride,
+) {
+  _ = take_steps(first)
+  rename_oddly(renamed_first)
+  var last = rebuilt(stride)
+  damage(edit last, positions)
+  _ = take_steps(then)
+  rename_oddly(renamed_then)
+  expect refreshed_by_list(last, '\n') == rebuilt(stride)
+  expect refreshed_by_list(last, 0) == rebuilt(stride)
+}
+
+test "the list mends an index with a block that makes no sense" {
+  expect refreshed_by_list(with_senseless_block(), '\n') == rebuilt(1)
+}
+
+test "a name in the index that this disk can't hold is listed as its folder" {
+  _ = take_steps([:write([:a, :a], 1, 0)])
+  long = "/a/" + "n".repeat(256)
+  last = OldIndexer.build_from(all_entries() + [samples.file(long, 5)], 1)
+  expect compared(last, [long]).shown().starts_with("removed .{long} bytes=5\n")
+  expect list_for(last, 0) == "./a/\0".bytes
+  expect refreshed_by_list(last, each(0, '\n')) == rebuilt(1)
 }

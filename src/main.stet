@@ -22,7 +22,7 @@ data Options {
 type Command =
   | refresh(folder: cli.File, changes: cli.FileOrDash, Refresh)  // update it for the listed paths
   | rebuild(folder: cli.File, Rebuild)  // write the whole index with the old builder
-  | changes(folder: cli.File, path: List<cli.Setting>)  // show how the folder differs from it
+  | changes(folder: cli.File, path: List<cli.Setting>, Changes)  // show how it's out of date
   | lookup(path: cli.Setting)  // show a file or a folder, by the old lookups
 
 data Refresh {
@@ -34,9 +34,15 @@ data Rebuild {
   stride: Stride = entries.default_stride,  // put about N entries in a block
 }
 
+data Changes {
+  list: Bool,  // print just the paths, as a change list for refresh
+  null: Bool,  // end each of those with a zero byte, and not a newline
+} where list or not null, "-z needs --list"
+
 Options is cli.Cli { index as "-i --index FILE", command as "COMMAND" }
 Refresh is cli.Cli { null as "-z --null" }
 Rebuild is cli.Cli
+Changes is cli.Cli { null as "-z --null" }
 
 data BadPath { source: Text, given: List<u8> }
 
@@ -45,6 +51,10 @@ BadPath is Shown {
     given = system.decode_file_name(@given)
     "{@source}: expected a path relative to the folder, with no .. in it, but got {given}"
   }
+}
+
+fn separator_for(null: Bool) -> u8 {
+  if null { 0 } else { '\n' }
 }
 
 fn read_changes(file: Path?, separator: u8) -> List<List<u8>> {
@@ -56,7 +66,7 @@ fn read_changes(file: Path?, separator: u8) -> List<List<u8>> {
 }
 
 fn run_refresh(index_path: Path, folder: Path, list: Path?, settings: Refresh) {
-  changed = read_changes(list, if settings.null { 0 } else { '\n' })
+  changed = read_changes(list, separator_for(settings.null))
   summary =
     index_file.replace(index_path, folder, last => next_index(folder, last, changed, settings))
   Console.print(summary)
@@ -149,18 +159,25 @@ fn run_rebuild(index_path: Path, folder: Path, stride: Stride) {
   Console.print(summary)
 }
 
-fn place_of(path: cli.Setting) -> List<u8> {
+fn given_place(path: cli.Setting) -> List<u8> {
   given = system.raw_name_bytes(path.text())
   paths.parse_place(given) else fail BadPath { source: "PATH", given }
 }
 
-fn run_changes(index_path: Path, folder: Path, given: [cli.Setting]) -> u8 {
+fn run_changes(index_path: Path, folder: Path, given: [cli.Setting], settings: Changes) -> u8 {
   claim never uses files except [files.read]
 
-  places: List<List<u8>> = if given.is_empty() { [[]] } else { given.map(place_of) }
+  places: List<List<u8>> = if given.is_empty() { [[]] } else { given.map(given_place) }
   last_file = index_file.read(index_path, folder)
-  found = changes.compare(io.Folder.open_to_read(folder), Index.read(last_file), places)
-  io.with_stdout(add => add(found.shown()))
+  top = io.Folder.open_to_read(folder)
+  found = changes.compare(top, Index.read(last_file), places)
+  output = if settings.list {
+    found.listed(top, separator_for(settings.null))
+  } else {
+    found.shown().into_bytes()
+  }
+
+  io.with_stdout(add => add(output))
   if found.is_clean() { 0 } else { 1 }
 }
 
@@ -188,8 +205,9 @@ fn run(options: Options) -> u8 {
     :refresh(folder, list, settings) =>
       run_refresh(index_path, folder.path(), list.path(), settings)
     :rebuild(folder, settings) => run_rebuild(index_path, folder.path(), settings.stride)
-    :changes(folder, given) => return run_changes(index_path, folder.path(), given)
-    :lookup(path) => return run_lookup(index_path, place_of(path))
+    :changes(folder, given, settings) =>
+      return run_changes(index_path, folder.path(), given, settings)
+    :lookup(path) => return run_lookup(index_path, given_place(path))
   }
 
   0

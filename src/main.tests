@@ -376,3 +376,29 @@ test "a PATH may be in a damaged block, and damage elsewhere is counted too" wit
       == refusal("./d is in neither the folder nor the index")
   })
 }
+
+test "--list prints the paths as a change list, with the same exit code" with scenarios {
+  with_two_folders(() => {
+    list = "./a.txt\n./letters/\n./old/\n./plan\n./plan.txt\n./plan/\n"
+    expect run_command("changes docs --list -i index") == out_of_date(list)
+    expect run_command("changes docs letters --list -z -i index")
+      == out_of_date("./letters/ann.txt\0./letters/bo.txt\0./letters/odd\nname\0")
+    expect run_command("changes docs old --list -i none") == out_of_date("./\n")
+    expect run_command("changes docs --list -z -i none") == out_of_date("./\0")
+
+    refused = run_command("changes docs -z -i index")
+    expect refused.exit_code == 2 and refused.stdout == "" and refused.stderr.contains("--list")
+
+    expect run_command(refresh_command("-"), input: list).exit_code == 0
+    expect run_command("changes docs --list -i index") == CommandResult { exit_code: 0 }
+  })
+}
+
+test "changes sees the last index or the new one while a refresh runs" with scenarios {
+  with_tool(() => {
+    index_and_edit()
+    check_concurrent(refresh_command("first"), "changes docs -i index", reads: [
+      "lookup . -i index",
+    ])
+  })
+}

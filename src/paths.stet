@@ -22,6 +22,8 @@ pub fn parse_place(relative: [u8]) -> List<u8>? {
 
 pub fn folder_at(place: [u8]) -> List<u8> { concat([place, "/"]) }
 
+pub fn without_slash(path: [u8]) -> [u8] { path.strip_suffix("/") else path }
+
 // What an open io.Folder at the top calls this place.
 pub fn name_of(place: [u8]) -> Text { system.decode_file_name(place.strip_prefix("/") else place) }
 

@@ -30,6 +30,16 @@ pub fn refuse_invalid_returns(top: io.Folder, places: [List<u8>]) {
   }
 }
 
+// Whether a refresh could ask the disk about this place. It stops at a link above it by itself.
+pub fn can_ask_about(top: io.Folder, place: [u8]) -> Bool {
+  _ = top.stat(name_of(place)) catch e {
+    if e.reason is :invalid | :denied { return false }
+    if e.reason is not :link { fail e }
+  }
+
+  true
+}
+
 // Each place above this one has to be a folder.
 pub fn is_folder(top: io.Folder, place: [u8]) -> Bool { top.stat(name_of(place))?.kind == :folder }
 
