@@ -22,7 +22,7 @@ data Options {
 type Command =
   | refresh(folder: cli.File, changes: cli.FileOrDash, Refresh)  // update it for the listed paths
   | rebuild(folder: cli.File, Rebuild)  // write the whole index with the old builder
-  | changes(folder: cli.File, path: List<cli.Setting>, Changes)  // show how it's out of date
+  | changes(folder: cli.File, path: List<cli.Setting>, Changes)  // show what has changed
   | lookup(path: cli.Setting)  // show a file or a folder, by the old lookups
 
 data Refresh {

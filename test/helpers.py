@@ -31,3 +31,9 @@ def rebuilt(folder, *options):
     """Returns the old builder's index of the folder."""
     run("rebuild", folder, "-i", "rebuilt", *options)
     return read("rebuilt")
+
+
+def state(top):
+    """A folder's time shows even a file that was made there and removed again."""
+    paths = [top] + [f"{at}/{name}" for at, folders, files in os.walk(top) for name in folders + files]
+    return {path: (stat.st_ino, stat.st_size, stat.st_mtime_ns) for path in paths for stat in [os.lstat(path)]}

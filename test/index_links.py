@@ -2,7 +2,7 @@
 """Gives --index a link, or a path through one, and checks that nothing in the folder changes."""
 import os
 
-from helpers import make_file, read, rebuilt, run
+from helpers import make_file, read, rebuilt, run, state
 
 make_file("docs/a/empty", 0)  # An empty file would pass for an index.
 make_file("docs/b", 3)
@@ -23,16 +23,9 @@ for link, target in {
     os.symlink(target, link)
 os.link("docs/a/empty", "hard")
 
-
-def state():
-    """A folder's time shows even a file that was made there and removed again."""
-    paths = ["docs"] + [f"{at}/{name}" for at, folders, files in os.walk("docs") for name in folders + files]
-    return {path: (stat.st_ino, stat.st_size, stat.st_mtime_ns) for path in paths for stat in [os.lstat(path)]}
-
-
-for path in state():
+for path in state("docs"):
     os.utime(path, (5, 5), follow_symlinks=False)
-before = state()
+before = state("docs")
 commands = [
     command
     for folder in ["docs", "to-top"]
@@ -45,7 +38,7 @@ for index in [
 ]:
     for command in commands:
         assert "can't be inside the folder" in run(*command, "-i", index, code=2), (index, command)
-        assert state() == before, (index, command)
+        assert state("docs") == before, (index, command)
 
 # The index goes where the link leads, whether or not there's one there yet.
 for index, target in [
@@ -54,13 +47,13 @@ for index, target in [
     for command in commands:
         for _ in range(2):
             run(*command, "-i", index)
-            assert read(target) == rebuilt("docs") and state() == before, (index, command)
+            assert read(target) == rebuilt("docs") and state("docs") == before, (index, command)
         os.remove(target)
 assert os.path.islink("to-outside")
 
 # A hard link's name gets a new file, so the folder's own stays as it was.
 run("rebuild", "docs", "-i", "hard")
-assert read("hard") == rebuilt("docs") and state() == before
+assert read("hard") == rebuilt("docs") and state("docs") == before
 
 os.symlink("loop", "loop")
 run("rebuild", "docs", "-i", "loop", code=2)

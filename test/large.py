@@ -10,9 +10,9 @@ from helpers import make_file, read, rebuilt, run
 FILES = int(sys.argv[1]) if len(sys.argv) > 1 else 50_000
 
 
-def timed(title, *arguments, input=b""):
+def timed(title, *arguments, input=b"", code=0):
     start = time.monotonic()
-    printed = run(*arguments, "-i", "index", input=input)
+    printed = run(*arguments, "-i", "index", input=input, code=code)
     print(f"{time.monotonic() - start:6.3f} s  {title}")
     return printed
 
@@ -33,6 +33,9 @@ def try_folder(folder, names):
     added = [f"{name}.new" for name in names[:1000:100]]
     for name in added:
         make_file(f"{folder}/{name}", 1)
+    assert timed("all changes", "changes", folder, "--list", code=1).split() == sorted(f"./{name}" for name in added)
+    assert "\n1 added" in timed("one corner", "changes", folder, added[0], code=1)
+    assert timed("a failed check", "refresh", folder, "-", code=1).count("\nadded ./") == 10
     reused, written, read_count = refresh("10 new files", folder, added, "--no-check")
     assert read_count == 10 and written <= 30 and reused > len(names) / 100, (reused, written, read_count)
     refresh("the same, checked", folder, added)
@@ -51,3 +54,9 @@ def try_folder(folder, names):
 
 try_folder("nested", [f"team-{n // 10_000}/case-{n // 100}/report-{n}.pdf" for n in range(FILES)])
 try_folder("flat", [f"scan-{n:07}.png" for n in range(FILES)])
+
+# Every file differs: these are compared with the flat folder's index.
+os.mkdir("empty")
+assert timed("all removed", "changes", "empty", code=1).count("\n") == FILES + 11
+assert timed("all removed, as a list", "changes", "empty", "--list", code=1).count("\n") == FILES + 10
+assert timed("all missed", "refresh", "empty", "-", code=1).count("\n") == FILES + 11

@@ -4,7 +4,7 @@ import os
 import random
 import shutil
 
-from helpers import make_file, read, rebuilt, run
+from helpers import make_file, outputs, read, rebuilt, run
 
 # Some sort just beside "a/", some aren't UTF-8, and one is how Stet itself spells such a byte.
 NAMES = [b"a", b"a.b", b"a0", b"a\x01", b"-b ", b"new\nline", b"\xff", b"\xc3\xa9", "\U0010feff".encode(), b"n" * 255]
@@ -75,6 +75,18 @@ def damage(rng):
         file.write(index)
 
 
+def try_own_list(expected, *options):
+    """Refreshes a copy of the index by the list that `changes` makes."""
+    shutil.copy("index", "own")
+    code = 0 if read("own") == expected else 1
+    own_list, _ = outputs("changes", "docs", "--list", "-i", "own", *options, code=code)
+    items = own_list.split(b"\0" if options else b"\n")[:-1]
+    assert items == sorted(set(items)), items
+    assert not any(a != b and a.endswith(b"/") and b.startswith(a) for a in items for b in items), items
+    run("refresh", "docs", "-", "-i", "own", "--no-check", *options, input=own_list)
+    assert read("own") == expected, own_list
+
+
 for stride in ["1", "2", "5", "64"]:
     rng = random.Random(stride)
     remove("docs")
@@ -91,6 +103,8 @@ for stride in ["1", "2", "5", "64"]:
         listed = [path.removeprefix(b"docs/") for path in changed]
         options = ["--no-check"] if turn % 2 else []
         expected = rebuilt("docs", "--stride", stride)
+        try_own_list(expected)
+        try_own_list(expected, "-z")
         if not any(b"\n" in path for path in listed):
             shutil.copy("index", "by-lines")
             run("refresh", "docs", "-", "-i", "by-lines", *options, input=as_lines(rng, listed))
