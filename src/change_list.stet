@@ -59,8 +59,35 @@ spec fn stands_for(item: [u8], path: [u8], separator: u8) -> Bool {
 // Returns a list that covers each of these paths of an index. It's in order, and no item is at or
 // beneath another.
 pub fn write(changed: [[u8]], separator: u8) -> List<u8> {
+  spec is_expected = (separator == 0 or separator == '\n')
+    and every path in changed { path.starts_with("/") }
+
+  // `parse` accepts each item, and finds a place at or above each path. `./` is the whole folder.
+  claim if is_expected {
+    every item in result.parts(separator) { item == "./".bytes or is_accepted(item, separator) }
+  }
+
+  claim if is_expected {
+    every path in changed {
+      any item in result.parts(separator) {
+        item == "./".bytes or (paths.parse_place(item) is some(place) and paths.is_at(path, place))
+      }
+    }
+  }
+
+  carriers = outermost(changed.map(path => carrier_of(path, separator)))
+  prove if is_expected {
+    every path in carriers { path == "/".bytes or is_carried(path, separator) }
+  }
+
   var list = List<u8>()
-  for path in outermost(changed.map(path => carrier_of(path, separator))) {
+  spec var items = List<List<u8>>()
+  for at, path in carriers {
+    invariant items.size == at and every done, item in items { item == ['.'] + carriers[done] }
+    invariant if is_expected { are_joined(list, items, separator) }
+
+    proof if is_expected { one_more_item(list, items, ['.'] + path, separator) }
+    spec items = items + [['.'] + path]
     list.push('.')
     list.extend(path)
     list.push(separator)
@@ -69,21 +96,72 @@ pub fn write(changed: [[u8]], separator: u8) -> List<u8> {
   list
 }
 
+spec fn are_joined(list: [u8], items: [List<u8>], separator: u8) -> Bool {
+  list.parts(separator) == items + [[]]
+    and if list.is_empty() { items.is_empty() } else { list[list.size - 1] == separator }
+}
+
+proof fn one_more_item(list: [u8], items: [List<u8>], item: [u8], separator: u8) {
+  require are_joined(list, items, separator) and not item.has(separator)
+  claim are_joined(list + item + [separator], items + [item], separator)
+
+  parts_join(item, separator, [])
+  if not list.is_empty() {
+    parts_join(list[..list.size - 1], separator, [])
+    parts_join(list[..list.size - 1], separator, item + [separator])
+    prove list + item + [separator] == list[..list.size - 1] + [separator] + (item + [separator])
+  }
+}
+
+spec fn is_accepted(item: [u8], separator: u8) -> Bool {
+  every path: [u8] {
+    if stands_for(item, path, separator) { paths.parse_place(path) is not none }
+  }
+}
+
+spec fn is_carried(path: [u8], separator: u8) -> Bool {
+  item = ['.'] + path
+  item.size <= Size.max_items()
+    and not path.has(separator)
+    and is_accepted(item, separator)
+    and paths.parse_place(item) is some(place)
+    and place == paths.without_slash(path)
+}
+
 // The path itself if an item can carry it, and otherwise the nearest such folder above it.
 fn carrier_of(path: [u8], separator: u8) -> [u8] {
+  claim if path.starts_with("/") { paths.is_under(path, result) and result.starts_with("/") }
+  claim if separator != '.' { result.size <= 1 or is_carried(result, separator) }
+
   var carrier = path
-  while carrier.size > 1 and not can_carry(carrier, separator) { carrier = paths.parent(carrier) }
+  while carrier.size > 1 and not can_carry(carrier, separator) {
+    invariant if path.starts_with("/") {
+      paths.is_under(path, carrier) and carrier.starts_with("/")
+    }
+
+    carrier = paths.parent(carrier)
+  }
+
   carrier
 }
 
 // A newline isn't the only obstacle: a line that ends in `/..\r` is refused.
 fn can_carry(path: [u8], separator: u8) -> Bool {
+  claim if result and separator != '.' { is_carried(path, separator) }
+
   if path.has(separator) { return false }
-  places = parse(concat([".", path]), separator) catch _ { return false }
-  places.has(paths.without_slash(path))
+  item = concat([".", path])
+  proof if separator != '.' { parts_one(item, separator) }
+  _ = parse(item, separator) catch _ { return false }
+  paths.parse_place(item) is some(place) and place[..] == paths.without_slash(path)
 }
 
 fn outermost(take all: List<[u8]>) -> List<[u8]> {
+  claim every path in result { (old all).has(path) }
+  claim every path in old all {
+    any outer in result { paths.is_under(path, outer) }
+  }
+
   all.sort()
   var kept = List<[u8]>()
   for path in all {
@@ -97,6 +175,7 @@ test "items end at the separator, or at the end" {
   expect parse("a\n\n./b/c/", '\n') == ["/a".bytes, "/b/c".bytes]
   expect parse("a\nb\0c\0", 0) == ["/a\nb".bytes, "/c".bytes]
   expect parse("", '\n').is_empty()
+  expect parse("./", each(0, '\n')) == ["".bytes]
   expect parse("a\n\n../b\n", '\n') fails BadItem { index: 2, .. }
   expect parse("a\0b\0", '\n') fails BadItem { index: 0, .. }
 }

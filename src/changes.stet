@@ -1,16 +1,43 @@
 // Compares the folder with its index.
+part proofs/changes
+
 import io
 import ./change_list
 import ./differences { Difference }
-import ./entries { Entry }
+import ./entries { Entry, are_in_order, has_path }
 import ./index { Index }
 import ./paths
 import ./scan
 import ./spans { Spans }
 import ./spelling { Spellings }
 import ./totals
+import ./tree { is_tree }
 
 pub type Report = compared(found: List<Difference>, damaged_blocks: Size) | no_usable_index
+
+// Every line is a real difference. Every difference has a line, or is beneath a folder that has
+// one, or is at a damaged block's paths.
+spec fn is_right(found: [Difference], before: [Entry], after: [Entry], last: Index) -> Bool {
+  (every difference in found { is_real(difference, before, after) })
+    and are_accounted_for(before, after, found, last)
+    and are_accounted_for(after, before, found, last)
+}
+
+spec fn is_real(difference: Difference, before: [Entry], after: [Entry]) -> Bool {
+  match difference.kind {
+    :added(_) => has_path(after, difference.path) and not has_path(before, difference.path)
+    :removed(_) => has_path(before, difference.path) and not has_path(after, difference.path)
+    :changed(_, _) => difference.is_real(before, after)
+  }
+}
+
+spec fn are_accounted_for(side: [Entry], other: [Entry], found: [Difference], last: Index) -> Bool {
+  every entry in side {
+    tree.has_like(other, entry)
+      or last.is_damaged_at(entry.path)
+      or differences.is_reported(entry.path, found)
+  }
+}
 
 pub data NotFound { place: List<u8> }
 
@@ -22,18 +49,88 @@ pub NotFound is Shown {
 
 // It compares what's at these places or beneath them. They may overlap.
 pub fn compare(top: io.Folder, last: Index, places: [List<u8>]) -> Report {
+  // No line is about a path that a damaged block could have held.
+  claim if succeeds and result is :compared(found, _) {
+    every difference in found { not last.is_damaged_at(difference.path) }
+  }
+
+  // A report on the whole folder is right, whichever blocks are damaged.
+  claim every before: List<Entry> {
+    every after: List<Entry> {
+      if succeeds
+          and result is :compared(found, _)
+          and places.has([])
+          and last.was_built_from(before)
+          and is_tree(before)
+          and is_tree(after)
+          and scan.has_seen(after) {
+        is_right(found, before, after, last)
+      }
+    }
+  }
+
   // An index whose only block is damaged is blank too, but it has a table.
   if last.is_blank() and last.damaged_blocks == 0 { return :no_usable_index }
 
-  wanted = Spans.of(places.flat_map(place => paths.spans_at(place)))
+  wanted = Spans.at(places)
   damaged = Spans.of(last.damaged_spans())
   was = last.entries_in(wanted) catch _ { return :no_usable_index }
-  var now = read_places(top, places_on_disk(top, places, was, damaged), wanted)
-  totals.redo(edit now, wanted)
+  prove every path: [u8] { damaged.holds(path) == last.is_damaged_at(path) }
+  now = read_folder(top, places_on_disk(top, places, was, damaged), wanted, damaged)
+  found = differences.between(was, now)
+  prove every difference in found {
+    has_path(was, difference.path) or has_path(now, difference.path)
+  }
 
-  // Nothing is known of what a damaged block held, so its paths are left out on both sides.
-  now.retain(entry => not damaged.has(entry.path))
-  :compared(differences.between(was, now), last.damaged_blocks)
+  prove every before: List<Entry> {
+    every after: List<Entry> {
+      if places.has([])
+          and last.was_built_from(before)
+          and is_tree(before)
+          and is_tree(after)
+          and scan.has_seen(after) {
+        is_right(found, before, after, last)
+      }
+    }
+  } by {
+    prove every entry in before { wanted.holds(entry.path) }
+    prove every entry in after { wanted.holds(entry.path) }
+    prove is_sound_part(was, before, damaged)
+    prove is_sound_part(now, after, damaged)
+    sound_parts_are_enough(found, was, now, before, after, last, damaged)
+  }
+
+  :compared(found, last.damaged_blocks)
+}
+
+// Nothing is known of what a damaged block held, so its paths are left out of the folder too.
+fn read_folder(
+  top: io.Folder,
+  places: Set<List<u8>>,
+  wanted: Spans,
+  damaged: Spans,
+) -> List<Entry> {
+  claim if succeeds {
+    are_in_order(result) and every entry in result { not damaged.holds(entry.path) }
+  }
+
+  claim every after: List<Entry> {
+    if succeeds
+        and places.has("")
+        and is_tree(after)
+        and scan.has_seen(after)
+        and every entry in after { wanted.holds(entry.path) } {
+      is_sound_part(result, after, damaged)
+    }
+  }
+
+  var found = read_places(top, places, wanted)
+  spec scanned = found
+  totals.redo(edit found, wanted)
+  prove every entry in found { tree.has_like(scanned, entry) }
+  prove every entry in scanned { has_path(found, entry.path) }
+  found.retain(entry => not damaged.has(entry.path))
+  found
 }
 
 // It fails if one of the other places can't be in the index either.
@@ -43,6 +140,8 @@ fn places_on_disk(
   indexed: [Entry],
   damaged: Spans,
 ) -> Set<List<u8>> {
+  claim if succeeds and places.has([]) { result.has("") }
+
   var spellings = Spellings.new(), found = Set<List<u8>>()
   for place in places {
     if spellings.is_there(top, place) {
@@ -63,6 +162,13 @@ fn may_hold(indexed: [Entry], damaged: Spans, path: [u8]) -> Bool {
 
 // A place that's beneath another is read with that one.
 fn read_places(top: io.Folder, places: Set<List<u8>>, wanted: Spans) -> List<Entry> {
+  claim if succeeds { are_in_order(result) }
+  claim every after: List<Entry> {
+    if succeeds and places.has("") and is_tree(after) and scan.has_seen(after) {
+      tree.is_found_in(result, after, wanted)
+    }
+  }
+
   if places.has("") { return scan.in_order(scan.entries_at(top, "", wanted)) }
 
   var scanned = List<Entry>()

@@ -6,7 +6,7 @@ part proofs/index
 import crc
 import cursor { Cursor }
 import ./block { Block, Malformed, Row }
-import ./entries { Entry, Stride }
+import ./entries { Entry, Stride, are_in_order }
 import ./format { block_bytes, blocks_of, body_of, table_of }
 import ./paths { Span }
 import ./spans { Spans }
@@ -161,6 +161,12 @@ pub fn Index.damaged_spans(self) -> List<Span> {
   damaged
 }
 
+pub spec fn Index.is_damaged_at(self, path: [u8]) -> Bool {
+  any slot in @slots {
+    slot is :damaged(span) and span.from[..] <= path < span.to[..]
+  }
+}
+
 // The set has every path that a damaged block may have held.
 pub spec fn Index.damage_is_in(self, set: Spans) -> Bool {
   every slot in @slots {
@@ -192,9 +198,35 @@ pub fn Index.held_among(self, asked: Set<List<u8>>) -> Set<List<u8>> {
 // Returns the entries at these paths, in order, apart from any that were in a damaged block. It
 // decodes only the blocks that could hold one.
 pub fn Index.entries_in(self, wanted: Spans) -> List<Entry> {
+  claim if succeeds { are_in_order(result) and are_held_in(result, @slots, wanted) }
+  claim if succeeds {
+    every entry in result { not @is_damaged_at(entry.path) }
+  } by {
+    held_is_not_damaged(self, entry)
+  }
+
+  claim every built: List<Entry> {
+    if succeeds and @was_built_from(built) and tree.is_tree(built) {
+      (every entry in result { built.has(entry) }) and every entry in built {
+        if wanted.holds(entry.path) { @is_damaged_at(entry.path) or result.has(entry) }
+      }
+    }
+  } by {
+    prove every entry in built {
+      @is_damaged_at(entry.path) or any slot in @slots { slot.contents().has(entry) }
+    } by {
+      tree.well_formed_is_indexed(entry)
+      every_path_has_a_slot(@slots, entry.path)
+    }
+  }
+
   var found = List<Entry>()
-  for slot in @slots {
+  for at, slot in @slots {
+    invariant are_in_order(found) and are_held_in(found, @slots[..at], wanted)
+    invariant at == @slots.size or every entry in found { entry.path < @slots[at].span().from }
+
     :intact(block) = slot else continue
+    proof block.contents_fit_row()
     if not wanted.meets(block.row.span) { continue }
     var held = block.entries()
     held.retain(entry => wanted.has(entry.path))
@@ -202,6 +234,18 @@ pub fn Index.entries_in(self, wanted: Spans) -> List<Entry> {
   }
 
   found
+}
+
+// They're just the wanted entries of the intact blocks.
+pub spec fn are_held_in(found: [Entry], slots: [Slot], wanted: Spans) -> Bool {
+  (every entry in found {
+    wanted.holds(entry.path) and any slot in slots { slot.contents().has(entry) }
+  })
+    and every slot in slots {
+      every entry in slot.contents() {
+        if wanted.holds(entry.path) { found.has(entry) }
+      }
+    }
 }
 
 data Header { stride: Stride, block_count: u64, table_offset: Size, table_checksum: u32 }

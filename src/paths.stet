@@ -64,7 +64,14 @@ pub fn is_folder(path: [u8]) -> Bool { path.ends_with("/") }
 
 // Whether `outer` is this very path, or a folder above it.
 pub fn covers(outer: [u8], path: [u8]) -> Bool {
+  claim result == is_under(path, outer)
+
   outer == path or (is_folder(outer) and path.starts_with(outer))
+}
+
+pub spec fn is_under(path: [u8], outer: [u8]) -> Bool {
+  outer.is_prefix_of(path)
+    and (outer.size == path.size or (outer.size > 0 and outer[outer.size - 1] == '/'))
 }
 
 // The folder that holds this file or folder. The top's is empty.

@@ -31,7 +31,7 @@ pub fn refresh(top: io.Folder, last: Index, changed: [List<u8>], is_from_lines: 
           and last.was_built_from(before)
           and is_tree(before)
           and is_tree(after)
-          and lists_every_change(changed, before, after)
+          and lists_every_change(changed, last, before, after)
           and scan.has_seen(after) {
         result.patched.file == index_of(after, last.stride)
       }
@@ -77,12 +77,20 @@ pub fn refresh(top: io.Folder, last: Index, changed: [List<u8>], is_from_lines: 
   }
 }
 
-pub spec fn lists_every_change(changed: [List<u8>], before: [Entry], after: [Entry]) -> Bool {
+// It needn't have the changes at a damaged block's paths.
+pub spec fn lists_every_change(
+  changed: [List<u8>],
+  last: Index,
+  before: [Entry],
+  after: [Entry],
+) -> Bool {
   (every entry in before {
-    tree.has_like(after, entry) or is_listed(entry.path, changed)
+    tree.has_like(after, entry) or is_listed(entry.path, changed) or last.is_damaged_at(entry.path)
   })
     and every entry in after {
-      tree.has_like(before, entry) or is_listed(entry.path, changed)
+      tree.has_like(before, entry)
+        or is_listed(entry.path, changed)
+        or last.is_damaged_at(entry.path)
     }
 }
 
@@ -169,7 +177,7 @@ fn reread(top: io.Folder, last: Index, changed: [List<u8>], is_from_lines: Bool)
           and last.was_built_from(before)
           and is_tree(before)
           and is_tree(after)
-          and lists_every_change(changed, before, after)
+          and lists_every_change(changed, last, before, after)
           and scan.has_seen(after) {
         result.patched.file == index_of(after, last.stride)
       }
@@ -201,7 +209,7 @@ fn reread(top: io.Folder, last: Index, changed: [List<u8>], is_from_lines: Bool)
   found = read_stale(top, places, damaged, stale)
   prove every before: List<Entry> {
     every after: List<Entry> {
-      if is_tree(before) and is_tree(after) and lists_every_change(changed, before, after) {
+      if is_tree(before) and is_tree(after) and lists_every_change(changed, last, before, after) {
         tree.differ_only_in(before, after, stale)
       }
     }

@@ -57,6 +57,24 @@ pub fn Spans.of(take spans: List<Span>) -> Spans {
   Spans { sorted }
 }
 
+// All that's at these places or beneath them.
+pub fn Spans.at(places: [List<u8>]) -> Spans {
+  claim every path: [u8] {
+    result.holds(path) == any place in places { paths.is_at(path, place) }
+  }
+
+  var all = List<Span>()
+  for at, place in places {
+    invariant every path: [u8] {
+      is_in_any(all, path) == any done in places[..at] { paths.is_at(path, done) }
+    }
+
+    all.append(paths.spans_at(place))
+  }
+
+  Spans.of(all)
+}
+
 pub fn Spans.has(self, path: [u8]) -> Bool {
   claim result == @holds(path)
 
@@ -85,6 +103,10 @@ pub fn Spans.touches(self, folder: [u8]) -> Bool {
 
 // Whether the set has any path of this span.
 pub fn Spans.meets(self, other: Span) -> Bool {
+  claim every path: [u8] {
+    if other.from[..] <= path < other.to[..] and @holds(path) { result }
+  }
+
   @first_ending_after(other.from) is some(span) and span.from < other.to
 }
 

@@ -34,6 +34,9 @@ pub fn Spellings.exact_part(edit self, top: io.Folder, place: [u8]) -> List<u8> 
 
 // Whether the folder has something at this place, spelled just so, and not by way of a link.
 pub fn Spellings.is_there(edit self, top: io.Folder, place: [u8]) -> Bool {
+  claim if place.is_empty() { succeeds and result }
+
+  if place.is_empty() { return true }
   stat = top.stat(name_of(place)) catch io.Error { reason: :link | :invalid, .. } { none }
   stat is not none and @exact_part(top, place)[..] == place
 }
