@@ -19,6 +19,7 @@ The last line prints `./letters/ bytes=14 files=2 folders=0`.
 |-|-|
 | `refresh FOLDER CHANGES` | Updates the index, checks the result against a full rebuild and through the old lookups, and saves it. `--no-check` skips both checks |
 | `rebuild FOLDER` | Has the old builder write the whole index. `--stride N` puts about N entries in a block, in place of 64 |
+| `changes FOLDER [PATH...]` | Shows how the folder differs from the index, and writes nothing. `--list` prints that as a change list |
 | `lookup PATH` | Shows a file or a folder, by the old lookups |
 
 The index doesn't record its folder. With `--no-check`, nothing notices a wrong FOLDER, a hard link
@@ -45,7 +46,9 @@ already read needs a `chmod 600` to close it.
 
 The exit code is 1 if the check finds a difference, or a lookup finds nothing, and 2 for any other
 failure. A refresh that fails its check names the first path that differs, and saves nothing. If the
-summary can't be printed, the code is 101, or 141 for a closed pipe, but the index has been saved.
+list seems incomplete, it goes on with a line like those below for each thing that the list missed.
+If the summary can't be printed, the code is 101, or 141 for a closed pipe, but the index has been
+saved.
 
 For ten new files among a million, with the folder in the system's cache, `refresh --no-check` took
 0.05 s, or 0.25 s if all were in one folder. The old builder took 2 s, and so does the check. Listing
@@ -53,7 +56,39 @@ most of the files is slower than a rebuild. If a listed name isn't ASCII, or the
 the names in its folder are read too, which takes about 1 s for each million. A long list takes two
 or three times as long with Windows line ends, since each line is then two paths.
 
-## How a refresh works
+## Seeing what changed
+`changes` prints a line for each difference, in the index's order, and then counts:
+
+    changed ./a.txt bytes=9 was=6
+    added ./b.txt bytes=8
+    removed ./old/ bytes=14 files=2 folders=0
+    1 added, 1 changed, 1 removed, 0 blocks damaged
+
+A file is changed if its size or its time differs, and `was` is its size in the index. An added or
+removed folder has one line for all that's beneath it. A file that became a folder, or the reverse,
+is removed and added, and what became a link is removed. The exit code is 0 if all four counts are
+0, and otherwise 1. A failure exits 2, with nothing on standard output.
+
+PATHs are written as for `lookup`, and limit the report to what's at or beneath them. The rest of the
+folder isn't walked. One that's in neither the folder nor the index, spelled just so, is a failure,
+unless a damaged block could hold it.
+
+The paths from a damaged block's first up to the next block's first get no line. Every damaged block
+is counted, whatever the PATHs. If the index is missing or empty, its header or table is damaged, or
+a block that has to be decoded makes no sense, the report is `no usable index`, with exit code 1.
+
+`--list` prints just the paths, each ended by a newline, or by a zero byte with `-z`:
+
+    tmp/main changes tmp/docs --list --index tmp/docs.idx > tmp/list
+    [ $? -le 1 ] && tmp/main refresh tmp/docs tmp/list --no-check --index tmp/docs.idx
+
+Test the exit code like that, since a refresh takes a failure's empty output as a list of no changes.
+If a line can't carry a path, as when it holds a newline, the nearest folder above takes its place.
+With no usable index, the list is `./`.
+
+For 500,000 files in the system's cache, `changes` took about 1.5 s, and 0.02 s for one PATH.
+
+## How it works
 | File in src/ | Its part |
 |-|-|
 | index, block | Read the last index, and set aside the blocks that fail their checksums |
@@ -62,6 +97,7 @@ or three times as long with Windows line ends, since each line is then two paths
 | totals | Redoes each stale folder's totals from what's directly in it |
 | writer | Copies the blocks that are still right to their new offsets, and encodes the rest |
 | verify, old_indexer | Check the result with the C code, which runs in a sandbox and can only read |
+| changes, differences | Compare the folder with its index, for a report. A failed check uses the same comparison |
 | format, tree, proofs/ | Aren't compiled. They define an index's bytes and right totals for the claims, and hold the longer proofs |
 
 ## How sure it is
@@ -81,12 +117,23 @@ The first three have these conditions:
 - Each scan reported what's really in the folder, or for the totals, just well-formed paths. It's
   proved that each step of a walk adds a wanted entry and skips no folder that could hold one. That
   the scans match the disk is only tested.
-- A *complete* list names each path that changed, or a folder above it. That it may leave out the
-  folders that were made or removed above a listed path, or spell a name in another way that the
-  disk accepts, is only tested.
+- A *complete* list names each path that changed, or a folder above it, apart from the paths of
+  damaged blocks. That it may leave out the folders that were made or removed above a listed path,
+  or spell a name in another way that the disk accepts, is only tested.
 
 They stop at the bytes that are handed over to be saved. They don't say that a refresh succeeds, or
 that it reuses any block. That the C builder follows FORMAT.md is only tested.
+
+**Proved of `changes`**
+- It only reads files, and no difference that it finds is at a damaged block's paths.
+- Without PATHs, and on the first two conditions above, each difference that it finds is real. It
+  misses none, apart from those at a damaged block's paths or beneath a folder that it reports.
+- A list covers each path that it's made from. Every item but `./` is proved to be one that a refresh
+  parses, and `./` is tested.
+
+These don't say that an index is found usable. The numbers of what's added or removed, the wording,
+the counts, the exit code and all about PATHs are only tested. So is the whole chain, in which a
+report becomes a list, and a refresh by that list gives the old builder's bytes.
 
 **Also proved**
 - Parsing a list gives each path that its lines stand for, with either kind of line end, and no
