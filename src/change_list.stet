@@ -105,12 +105,7 @@ proof fn one_more_item(list: [u8], items: [List<u8>], item: [u8], separator: u8)
   require are_joined(list, items, separator) and not item.has(separator)
   claim are_joined(list + item + [separator], items + [item], separator)
 
-  parts_join(item, separator, [])
-  if not list.is_empty() {
-    parts_join(list[..list.size - 1], separator, [])
-    parts_join(list[..list.size - 1], separator, item + [separator])
-    prove list + item + [separator] == list[..list.size - 1] + [separator] + (item + [separator])
-  }
+  if not list.is_empty() { parts_join(list[..list.size - 1], separator, []) }
 }
 
 spec fn is_accepted(item: [u8], separator: u8) -> Bool {
@@ -134,13 +129,7 @@ fn carrier_of(path: [u8], separator: u8) -> [u8] {
   claim if separator != '.' { result.size <= 1 or is_carried(result, separator) }
 
   var carrier = path
-  while carrier.size > 1 and not can_carry(carrier, separator) {
-    invariant if path.starts_with("/") {
-      paths.is_under(path, carrier) and carrier.starts_with("/")
-    }
-
-    carrier = paths.parent(carrier)
-  }
+  while carrier.size > 1 and not can_carry(carrier, separator) { carrier = paths.parent(carrier) }
 
   carrier
 }
@@ -151,7 +140,6 @@ fn can_carry(path: [u8], separator: u8) -> Bool {
 
   if path.has(separator) { return false }
   item = concat([".", path])
-  proof if separator != '.' { parts_one(item, separator) }
   _ = parse(item, separator) catch _ { return false }
   paths.parse_place(item) is some(place) and place[..] == paths.without_slash(path)
 }

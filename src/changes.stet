@@ -78,9 +78,6 @@ pub fn compare(top: io.Folder, last: Index, places: [List<u8>]) -> Report {
   prove every path: [u8] { damaged.holds(path) == last.is_damaged_at(path) }
   now = read_folder(top, places_on_disk(top, places, was, damaged), wanted, damaged)
   found = differences.between(was, now)
-  prove every difference in found {
-    has_path(was, difference.path) or has_path(now, difference.path)
-  }
 
   prove every before: List<Entry> {
     every after: List<Entry> {
@@ -95,8 +92,6 @@ pub fn compare(top: io.Folder, last: Index, places: [List<u8>]) -> Report {
   } by {
     prove every entry in before { wanted.holds(entry.path) }
     prove every entry in after { wanted.holds(entry.path) }
-    prove is_sound_part(was, before, damaged)
-    prove is_sound_part(now, after, damaged)
     sound_parts_are_enough(found, was, now, before, after, last, damaged)
   }
 
@@ -125,10 +120,7 @@ fn read_folder(
   }
 
   var found = read_places(top, places, wanted)
-  spec scanned = found
   totals.redo(edit found, wanted)
-  prove every entry in found { tree.has_like(scanned, entry) }
-  prove every entry in scanned { has_path(found, entry.path) }
   found.retain(entry => not damaged.has(entry.path))
   found
 }

@@ -26,17 +26,12 @@ pub fn between(was: [Entry], now: [Entry]) -> List<Difference> {
 
   var found = List<Difference>(), was_at = 0, now_at = 0
   while was_at < was.size or now_at < now.size {
-    invariant 0 <= was_at <= was.size and 0 <= now_at <= now.size
     invariant if are_sorted and now_at < now.size {
       every at in 0..was_at { was[at].path < now[now_at].path }
     }
 
     invariant if are_sorted and was_at < was.size {
       every at in 0..now_at { now[at].path < was[was_at].path }
-    }
-
-    invariant if are_sorted {
-      every difference in found { difference.is_real(was, now) }
     }
 
     invariant if are_sorted {

@@ -28,45 +28,15 @@ proof fn sound_parts_are_enough(
 
   claim is_right(found, before, after, last)
 
-  prove differences.are_well_formed(was) and differences.are_well_formed(now)
   prove every entry in before {
     tree.has_like(after, entry)
       or damaged.holds(entry.path)
       or differences.is_reported(entry.path, found)
-  } by {
-    one_is_accounted_for(entry, found, was, now, before, after, damaged)
   }
 
   prove every entry in after {
     tree.has_like(before, entry)
       or damaged.holds(entry.path)
       or differences.is_reported(entry.path, found)
-  } by {
-    one_is_accounted_for(entry, found, now, was, after, before, damaged)
-  }
-}
-
-proof fn one_is_accounted_for(
-  entry: Entry,
-  found: [Difference],
-  part: [Entry],
-  other_part: [Entry],
-  whole: [Entry],
-  other: [Entry],
-  damaged: Spans,
-) {
-  require are_in_order(whole) and whole.has(entry)
-  require is_sound_part(part, whole, damaged) and is_sound_part(other_part, other, damaged)
-  require differences.are_accounted_for(part, other_part, found)
-  claim tree.has_like(other, entry)
-    or damaged.holds(entry.path)
-    or differences.is_reported(entry.path, found)
-
-  prove every twin in whole {
-    if twin.path == entry.path { twin == entry }
-  }
-
-  prove every twin in part {
-    if twin.path == entry.path { twin == entry or tree.differ_in_totals(twin, entry) }
   }
 }

@@ -124,13 +124,9 @@ proof fn held_is_not_damaged(index: Index, entry: Entry) {
 
   prove every slot in index.slots {
     if slot.contents().has(entry) { slot.span().from <= entry.path < slot.span().to }
-  } by {
-    if slot is :intact(block) { block.contents_fit_row() }
   }
 
   prove every later in 0..index.slots.size {
     every at in 0..later { index.slots[at].span().to <= index.slots[later].span().from }
-  } by {
-    slots_are_in_order(index.slots, at, later)
   }
 }
