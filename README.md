@@ -132,8 +132,9 @@ that it reuses any block. That the C builder follows FORMAT.md is only tested.
   parses, and `./` is tested.
 
 These don't say that an index is found usable. The numbers of what's added or removed, the wording,
-the counts, the exit code and all about PATHs are only tested. So is the whole chain, in which a
-report becomes a list, and a refresh by that list gives the old builder's bytes.
+the counts, the exit code and all about PATHs are only tested. So is that a list is no wider than it
+has to be, and the whole chain, in which a report becomes a list, and a refresh by that list gives
+the old builder's bytes.
 
 **Also proved**
 - Parsing a list gives each path that its lines stand for, with either kind of line end, and no
