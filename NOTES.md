@@ -1,9 +1,9 @@
 # Notes
 
 ## Open questions about the spec
-- **Is a PATH that names a link "in the folder"?** We take it that it is, and so is a pipe. So
-  `changes` finds no difference there, unless the index has that path. A PATH that goes through a
-  link isn't in the folder.
+- **May `--keep` name a file in the folder?** The ticket says "a path of my choice", but saving one
+  there would break rule 6. So that's refused whenever there's an index to keep. If FILE is a link,
+  or goes through one, what counts is where it leads.
 
 ## Rules that must always hold
 1. If I list everything that changed, I get the very bytes that the old builder would write, with
@@ -14,13 +14,15 @@
 5. The viewer always finds a whole index, the last one or the new one, and two refreshes at once
    don't lose each other's changes.
 6. Nothing in my folder is changed, and nothing outside it gets into the index. This assumes that no
-   link above `--index` changes during a run.
-7. No other user can read a new index, even while it's being written, until I allow it.
+   link above `--index` or `--keep` changes during a run.
+7. No other user can read a new index or a new copy, even while it's being written, until I allow it.
 8. A refresh that can't keep the last index's stride tells me so.
 9. `changes` never writes anything.
 10. Without PATHs, its list makes `refresh --no-check` give the old builder's bytes, whatever the
     names are and whichever blocks are damaged.
 11. Every line of its report is a real difference, and none comes from a damaged block.
+12. When a command says that it kept a copy, FILE has the very bytes of the index that it replaced.
+13. With `--keep`, my last index is never replaced unless its copy has been saved.
 
 ## Other rules
 - Hidden files are indexed. A file with several hard links counts under each name, so a change to it
@@ -44,6 +46,11 @@
   just the start of `FOLDIDX1`, counts as an index that was cut short.
 - The index can't be inside its folder, where saving it would make it out of date. If `--index` is a
   link, or goes through one, what counts is where it leads, even if nothing is there yet.
+- A `--keep` file is the index itself under any spelling, and so is a link or a hard link to it. A
+  folder, a pipe or a device is refused too, even with nothing to keep.
+- With nothing to keep, it doesn't matter that the copy couldn't have been written.
+- Both files are written in full before either takes its name, and the copy goes first. A run that's
+  killed, or whose disk fails, from then on may leave the new copy beside the last index.
 - A changed stride is reported only in the summary, which is printed after the save. So a run that's
   killed in between, or can't print, doesn't report it.
 - On a disk that ignores modes, such as FAT, a new index has the mount's mode.
@@ -54,6 +61,8 @@
 - If a removed folder's own entry was in a damaged block, it has no line, so what the sound blocks
   had beneath it gets lines of its own.
 - If the only block is damaged, `changes` counts one damaged block, and doesn't say `no usable index`.
+- A PATH that names a link or a pipe is in the folder, so `changes` finds no difference there, unless
+  the index has that path. A PATH that goes through a link isn't in the folder.
 - With no usable index, `changes` opens FOLDER but doesn't walk it, or look for the PATHs.
 - With PATHs, it decodes only the blocks that could hold something at or beneath them.
 - `--list` can't carry a file whose name is `..` and a carriage return without `-z`. Even with `-z`,
