@@ -4,7 +4,7 @@ stet 55 sha384:26ddffcae810c9e652173bd82c143449b901fbec22662ef3d37be99e9c436ea6b
 limits src/main.stet
   may read args
   may edit $--index
-  only src/index_file may use files except files.read
+  only src/index_file, src/draft may use files except files.read
   nobody may use trusted libraries
 
 foreign src/old_indexer sandboxed
