@@ -3,8 +3,9 @@ stet 55 sha384:26ddffcae810c9e652173bd82c143449b901fbec22662ef3d37be99e9c436ea6b
 // All that this program may access. If its code needs more, stet check says what to add.
 limits src/main.stet
   may read args
-  may edit $--index
+  may edit $--index, $--keep
   only src/index_file, src/draft may use files except files.read
+  only src/index_file may use src/draft.stet
   nobody may use trusted libraries
 
 foreign src/old_indexer sandboxed

@@ -1,7 +1,8 @@
-// The one place where anything is written to the disk.
+// Every write to the disk starts here.
 import file_details
 import io
 import system
+import ./draft { Draft }
 import ./index { magic }
 
 pub table Refusal | message: Str {
@@ -10,6 +11,22 @@ pub table Refusal | message: Str {
 }
 
 pub Refusal is Shown {
+  fn text(self) -> Text { @message }
+}
+
+pub data CopyFailure { file: Text, reason: Text }
+
+pub CopyFailure is Shown {
+  fn text(self) -> Text { "can't keep a copy in {@file}: {@reason}" }
+}
+
+table CopyRefusal | message: Str {
+  is_the_index    | "it's the index itself"
+  inside_folder   | "it's inside the folder that the index describes"
+  not_an_index    | "it isn't an index. If it's a damaged one, remove it first"
+}
+
+CopyRefusal is Shown {
   fn text(self) -> Text { @message }
 }
 
@@ -46,15 +63,108 @@ pub fn replace<E>(
   summary
 }
 
+pub data Replaced { summary: Text, kept_copy: Bool }
+
+// Like `replace`, but first saves the last index at `keep`, unless there was none.
+pub fn replace_and_keep<E>(
+  index: Path,
+  folder: Path,
+  keep: Path,
+  make: readonly fn([u8]) -> (List<u8>, Text) fails E,
+) -> Replaced {
+  system.private_file_modes()
+  loop {
+    if try_to_replace(index, folder, keep, make) is some(replaced) { return replaced }
+
+    // No turn is held meanwhile, so two runs can't wait for each other.
+    _ = Timer.sleep(1ms + 1ms * Random.below(50))
+  }
+}
+
+// Returns none if another run has either file's turn, or another program changes the index.
+fn try_to_replace<E>(
+  index: Path,
+  folder: Path,
+  keep: Path,
+  make: readonly fn([u8]) -> (List<u8>, Text) fails E,
+) -> Replaced? {
+  target = outside_target(index, folder)
+  next_index = try draft.begin(target)
+  last = read_target(target)
+  kept = copy_target(keep, target) catch e { fail copy_failure(keep, "{e}") }
+  next_copy: Draft? = if last.is_empty() {
+    none
+  } else {
+    try (begin_copy(kept, folder) catch e { fail copy_failure(keep, "{e}") })
+  }
+
+  (file, summary) = make(last)
+  next_index.write(file)  // A disk that's too full for this mustn't cost the earlier copy.
+  if next_copy is some(next) {
+    if read_target(target) != last { return none }
+    save_copy(next, last) catch e { fail copy_failure(keep, "{e}") }
+  }
+
+  if read_target(target) != last { return none }
+  if file == last {
+    // As in `replace`, it keeps its time and its hard links.
+    io.sync(target)
+    io.sync_parent(target)
+  } else {
+    next_index.publish()
+  }
+
+  Replaced { summary, kept_copy: next_copy is not none }
+}
+
+fn copy_failure(keep: Path, reason: Str) -> CopyFailure {
+  CopyFailure { file: keep.display(), reason }
+}
+
+// Returns where `keep` leads, if that's neither the index nor a document.
+fn copy_target(keep: Path, index: Path) -> Path {
+  target = file_details.resolve_link(keep)
+
+  // `is_same_file` is false while there's no index.
+  has_same_path = io.is_within(target, index) and io.is_within(index, target)
+  if has_same_path or io.is_same_file(target, index) { fail CopyRefusal.is_the_index }
+  refuse_document_at(target)
+  target
+}
+
+fn begin_copy(target: Path, folder: Path) -> Draft? {
+  if io.is_within(target, folder) { fail CopyRefusal.inside_folder }
+  draft.begin(target)
+}
+
+fn save_copy(next: Draft, last: [u8]) {
+  next.write(last)
+  refuse_document_at(next.path)  // One may have been put there while the index was being made.
+  next.publish()
+}
+
+fn refuse_document_at(target: Path) {
+  if not is_there(target) { return }
+  start = io.open(target).into_reader(max_bytes: magic.size).read_all()
+  if not begins_as_index(start) { fail CopyRefusal.not_an_index }
+}
+
 // Returns the index of `folder`, which is empty if there's none. It refuses what `replace` does,
 // but doesn't wait for a turn, since that's a file too.
-pub fn read(index: Path, folder: Path) -> List<u8> {
-  target = outside_target(index, folder)
-  stat = io.stat(target) else return []
-  if stat.kind is not (:file | :folder) { fail io.error(target, :not_file) }
+pub fn read(index: Path, folder: Path) -> List<u8> { read_target(outside_target(index, folder)) }
+
+fn read_target(target: Path) -> List<u8> {
+  if not is_there(target) { return [] }
   last = io.read(target)
   refuse_document(last)
   last
+}
+
+// Fails for a pipe or a device, where a read might never end.
+fn is_there(target: Path) -> Bool {
+  stat = io.stat(target) else return false
+  if stat.kind is not (:file | :folder) { fail io.error(target, :not_file) }
+  true
 }
 
 fn outside_target(index: Path, folder: Path) -> Path {
@@ -65,5 +175,7 @@ fn outside_target(index: Path, folder: Path) -> Path {
 }
 
 fn refuse_document(contents: [u8]) {
-  if not magic.starts_with(contents.first_items(magic.size)) { fail Refusal.not_an_index }
+  if not begins_as_index(contents) { fail Refusal.not_an_index }
 }
+
+fn begins_as_index(contents: [u8]) -> Bool { magic.starts_with(contents.first_items(magic.size)) }

@@ -26,12 +26,14 @@ type Command =
   | lookup(path: cli.Setting)  // show a file or a folder, by the old lookups
 
 data Refresh {
-  null: Bool,      // each listed path ends with a zero byte, and not a newline
-  no_check: Bool,  // don't check the result against a full rebuild and the old lookups
+  null: Bool,       // each listed path ends with a zero byte, and not a newline
+  no_check: Bool,   // don't check the result against a full rebuild and the old lookups
+  keep: cli.File?,  // save a copy of the last index there
 }
 
 data Rebuild {
   stride: Stride = entries.default_stride,  // put about N entries in a block
+  keep: cli.File?,                          // save a copy of the last index there
 }
 
 data Changes {
@@ -40,8 +42,8 @@ data Changes {
 } where list or not null, "-z needs --list"
 
 Options is cli.Cli { index as "-i --index FILE", command as "COMMAND" }
-Refresh is cli.Cli { null as "-z --null" }
-Rebuild is cli.Cli
+Refresh is cli.Cli { null as "-z --null", keep as "--keep FILE" }
+Rebuild is cli.Cli { keep as "--keep FILE" }
 Changes is cli.Cli { null as "-z --null" }
 
 data BadPath { source: Text, given: List<u8> }
@@ -65,11 +67,26 @@ fn read_changes(file: Path?, separator: u8) -> List<List<u8>> {
   }
 }
 
+// Saves the index that `make` returns, and prints its summary.
+fn replace_index<E>(
+  index_path: Path,
+  folder: Path,
+  keep: Path?,
+  make: readonly fn([u8]) -> (List<u8>, Text) fails E,
+) {
+  if keep is some(copy_path) {
+    replaced = index_file.replace_and_keep(index_path, folder, copy_path, make)
+    Console.print(replaced.summary)
+    if replaced.kept_copy { Console.print("kept a copy of the last index") }
+  } else {
+    Console.print(index_file.replace(index_path, folder, make))
+  }
+}
+
 fn run_refresh(index_path: Path, folder: Path, list: Path?, settings: Refresh) {
   changed = read_changes(list, separator_for(settings.null))
-  summary =
-    index_file.replace(index_path, folder, last => next_index(folder, last, changed, settings))
-  Console.print(summary)
+  keep = settings.keep?.path()
+  replace_index(index_path, folder, keep, last => next_index(folder, last, changed, settings))
 }
 
 // Returns the index to save, and a summary.
@@ -149,14 +166,12 @@ fn summarize(last: Index, refreshed: Refreshed) -> Text {
   text
 }
 
-fn run_rebuild(index_path: Path, folder: Path, stride: Stride) {
-  summary = index_file.replace(index_path, folder, _ => {
-    file = old_indexer.rebuild(folder, stride)
+fn run_rebuild(index_path: Path, folder: Path, settings: Rebuild) {
+  replace_index(index_path, folder, settings.keep?.path(), _ => {
+    file = old_indexer.rebuild(folder, settings.stride)
     text = "the old builder wrote {file.size} bytes"
     (file, text)
   })
-
-  Console.print(summary)
 }
 
 fn given_place(path: cli.Setting) -> List<u8> {
@@ -204,7 +219,7 @@ fn run(options: Options) -> u8 {
   match options.command {
     :refresh(folder, list, settings) =>
       run_refresh(index_path, folder.path(), list.path(), settings)
-    :rebuild(folder, settings) => run_rebuild(index_path, folder.path(), settings.stride)
+    :rebuild(folder, settings) => run_rebuild(index_path, folder.path(), settings)
     :changes(folder, given, settings) =>
       return run_changes(index_path, folder.path(), given, settings)
     :lookup(path) => return run_lookup(index_path, given_place(path))

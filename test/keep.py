@@ -1,0 +1,75 @@
+#!/usr/bin/env python3
+"""Tries --keep on a real disk, where the old builder and the check can run."""
+import os
+
+from helpers import make_file, outputs, read, rebuilt, run, state
+
+KEPT = "kept a copy of the last index\n"
+REBUILD = ["rebuild", "docs", "--index", "docs.idx"]
+REFRESH = ["refresh", "docs", "-", "--index", "docs.idx"]
+COMMANDS = [REBUILD, REFRESH, REFRESH + ["--no-check", "-z"]]
+
+
+def write(path, contents):
+    with open(path, "wb") as file:
+        file.write(contents)
+
+
+def files():
+    """All but the folders outside docs, whose times a draft changes."""
+    return {path: seen for path, seen in state(".").items() if not os.path.isdir(path)} | state("docs")
+
+
+def fails(command, keep, naming=None, input=b"", code=2):
+    before = files()
+    printed, message = outputs(*command, "--keep", keep, input=input, code=code)
+    assert printed == b"" and (naming or keep) in message.decode(), (command, keep, message)
+    assert files() == before, (command, keep)
+
+
+make_file("docs/letters/ann.txt", 6)
+assert run(*REBUILD, "--keep", "last.idx") == "the old builder wrote 79 bytes\n"
+assert not os.path.exists("last.idx")
+
+make_file("docs/letters/bo.txt", 8)
+assert run(*REFRESH, "--keep", "last.idx", input=b"letters/bo.txt\n") == (
+    "blocks: 0 reused (0 moved), 1 written, 0 found damaged\n"
+    "entries: 1 read, 0 removed, 2 with totals redone\n"
+    "checked against a full rebuild and the old lookups\n" + KEPT
+)
+
+make_file("docs/late.txt", 4)
+fails(REFRESH, "last.idx", naming="late.txt", code=1)
+assert run("changes", "docs", "--index", "last.idx", code=1) == (
+    "added ./late.txt bytes=4\nadded ./letters/bo.txt bytes=8\n"
+    "2 added, 0 changed, 0 removed, 0 blocks damaged\n"
+)
+
+write("notes.txt", b"My notes\n")
+fails(REFRESH, "notes.txt", input=b"late.txt\n")
+fails(REFRESH + ["--no-check"], "missing/last.idx", input=b"late.txt\n")
+assert run(*REBUILD, "--stride", "1", "--keep", "last.idx") == "the old builder wrote 210 bytes\n" + KEPT
+assert run("changes", "docs", "--index", "last.idx", code=1) == (
+    "added ./late.txt bytes=4\n1 added, 0 changed, 0 removed, 0 blocks damaged\n"
+)
+
+for keep in ["last.idx", "new.idx"]:
+    fails(REFRESH, keep, naming="change 1", input=b"../notes.txt\n")
+    fails(["refresh", "gone", "-", "-i", "docs.idx"], keep, naming="gone")
+    fails(["rebuild", "gone", "-i", "docs.idx"], keep, naming="gone")
+    fails(["changes", "docs", "-i", "docs.idx"], keep, naming="--keep")
+    fails(["lookup", ".", "-i", "docs.idx"], keep, naming="--keep")
+
+# The copy is exact even if the index is damaged. One that's the same is copied, and left in place.
+sound = rebuilt("docs")
+for command in COMMANDS:
+    for last in [sound, b"F", sound[:20], sound[:40] + b"?" + sound[41:], sound + b"more"]:
+        write("docs.idx", last)
+        inode = os.stat("docs.idx").st_ino
+        assert run(*command, "--keep", "last.idx").endswith(KEPT), (command, last)
+        assert read("last.idx") == last and read("docs.idx") == sound, (command, last)
+        assert (os.stat("docs.idx").st_ino == inode) == (last == sound), (command, last)
+
+    write("docs.idx", b"")
+    assert KEPT not in run(*command, "--keep", "last.idx")
+    assert read("last.idx") == last and read("docs.idx") == sound, command
