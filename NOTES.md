@@ -46,8 +46,9 @@
   just the start of `FOLDIDX1`, counts as an index that was cut short.
 - The index can't be inside its folder, where saving it would make it out of date. If `--index` is a
   link, or goes through one, what counts is where it leads, even if nothing is there yet.
-- A `--keep` file is the index itself under any spelling, and so is a link or a hard link to it. A
-  folder, a pipe or a device is refused too, even with nothing to keep.
+- A `--keep` file is the index itself under any spelling, and so is a link or a hard link to it. As
+  for `--index`, a folder, a pipe, a device or a path that can't be looked at, such as one through a
+  file or a link into a missing folder, is refused too, even with nothing to keep.
 - With nothing to keep, it doesn't matter that the copy couldn't have been written.
 - Both files are written in full before either takes its name, and the copy goes first. A run that's
   killed, or whose disk fails, from then on may leave the new copy beside the last index.

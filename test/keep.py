@@ -73,3 +73,42 @@ for command in COMMANDS:
     write("docs.idx", b"")
     assert KEPT not in run(*command, "--keep", "last.idx")
     assert read("last.idx") == last and read("docs.idx") == sound, command
+
+os.mkdir("out")
+os.mkfifo("pipe")
+make_file("docs/empty", 0)  # An empty file would pass for an index.
+make_file("./huge", 1 << 40)  # It's judged by its start, without being read.
+write("almost", b"FOLDIDX2")
+for link, target in {"to-index": "docs.idx", "to-new": "docs/new", "to-docs": "docs", "to-out": "out/copy"}.items():
+    os.symlink(target, link)
+
+for command in COMMANDS:
+    run(*REBUILD)
+    os.link("docs.idx", "hard")
+    for keep in ["hard", "docs/new", "docs/empty", "to-new", "to-docs/new", "out/../docs/new", "missing/copy"]:
+        fails(command, keep)
+    os.remove("hard")
+
+    # The copy goes where a link leads, and may replace an index that was cut short.
+    for earlier in [None, b"", b"FOLD"]:
+        if earlier is not None:
+            write("out/copy", earlier)
+        assert run(*command, "--keep", "to-out").endswith(KEPT)
+        assert read("out/copy") == read("docs.idx") and os.path.islink("to-out"), (command, earlier)
+        os.remove("out/copy")
+
+    # These are refused whether the index is sound, empty or missing.
+    for prepare in [lambda: None, lambda: write("docs.idx", b""), lambda: os.remove("docs.idx")]:
+        prepare()
+        for keep in [
+            "docs.idx", "./docs.idx", "out/../docs.idx", os.path.abspath("docs.idx"), "to-index",
+            "notes.txt", "almost", "huge", "out", "pipe", "/dev/null",
+        ]:
+            fails(command, keep)
+        fails(["rebuild", "docs", "-i", "to-index"], "docs.idx")
+
+    # These aren't, since nothing would be written there.
+    before = state("docs")
+    for keep in ["missing/copy", "docs/new"]:
+        assert KEPT not in run(*command, "--keep", keep) and state("docs") == before, (command, keep)
+        os.remove("docs.idx")

@@ -39,6 +39,8 @@ def try_folder(folder, names):
     reused, written, read_count = refresh("10 new files", folder, added, "--no-check")
     assert read_count == 10 and written <= 30 and reused > len(names) / 100, (reused, written, read_count)
     refresh("the same, checked", folder, added)
+    refresh("the same, keeping a copy", folder, added, "--no-check", "--keep", "copy")
+    assert read("copy") == read("index")
 
     with open("index", "r+b") as file:
         file.seek(os.path.getsize("index") // 2)

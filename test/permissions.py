@@ -33,3 +33,17 @@ for case in itertools.product(commands, ["index", "link"], [0, 0o002, 0o022, 0o0
         make_file("docs/secret", mode)  # An index that's the same wouldn't be replaced.
         run(*command, "-i", index, input=b"secret")
         assert mode_of("index") == mode and read("index") == rebuilt("docs"), (case, mode)
+
+# A new copy is private too, even of an index that isn't, and one that's there keeps its mode.
+os.umask(0)
+for command in commands:
+    os.remove("index")
+    run(*command, "-i", "index", "--keep", "copy")
+    assert mode_of("index") == 0o600, command
+    os.chmod("index", 0o644)
+    for mode in [0o600, 0o640]:
+        make_file("docs/secret", mode + 1)
+        run(*command, "-i", "index", "--keep", "copy", input=b"secret")
+        assert (mode_of("index"), mode_of("copy")) == (0o644, mode), (command, mode)
+        os.chmod("copy", 0o640)
+    os.remove("copy")
