@@ -99,10 +99,14 @@ fn try_to_replace<E>(
   }
 
   (file, summary) = make(last)
+  if next_copy is some(next) {
+    next.write(last) catch e { fail copy_failure(keep, "{e}") }
+  }
+
   next_index.write(file)  // A disk that's too full for this mustn't cost the earlier copy.
   if next_copy is some(next) {
     if read_target(target) != last { return none }
-    save_copy(next, last) catch e { fail copy_failure(keep, "{e}") }
+    publish_copy(next) catch e { fail copy_failure(keep, "{e}") }
   }
 
   if read_target(target) != last { return none }
@@ -137,8 +141,7 @@ fn begin_copy(target: Path, folder: Path) -> Draft? {
   draft.begin(target)
 }
 
-fn save_copy(next: Draft, last: [u8]) {
-  next.write(last)
+fn publish_copy(next: Draft) {
   refuse_document_at(next.path)  // One may have been put there while the index was being made.
   next.publish()
 }
