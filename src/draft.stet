@@ -11,6 +11,8 @@ pub unique type Draft { pub readonly path: Path, id: FileId, file: io.File, fold
 
 // Returns none if the turn is taken. `path` can't be a link.
 pub fn begin(path: Path) -> Draft? {
+  claim if succeeds and result is some(next) { next.path == path }
+
   folder = match Disk.open_to_change(:path(path)) {
     :ok(opened) => opened
     :failed(reason) => fail io.error(path, reason)

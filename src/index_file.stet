@@ -72,6 +72,12 @@ pub fn replace_and_keep<E>(
   keep: Path,
   make: readonly fn([u8]) -> (List<u8>, Text) fails E,
 ) -> Replaced {
+  claim if succeeds {
+    last try_to_replace(index, folder, keep, _) returned attempt and attempt == result
+  }
+
+  claim never uses files except [files.read, try_to_replace]
+
   system.private_file_modes()
   loop {
     if try_to_replace(index, folder, keep, make) is some(replaced) { return replaced }
@@ -81,6 +87,13 @@ pub fn replace_and_keep<E>(
   }
 }
 
+// These bytes were written to a draft of the file that `keep` leads to, and it was published.
+spec fn was_saved(keep: Path, contents: [u8]) -> Bool {
+  last copy_target(keep, _) returned kept
+    and any Draft.write(next, written) returned _ { next.path == kept and written == contents }
+    and any Draft.publish(next) returned _ { next.path == kept }
+}
+
 // Returns none if another run has either file's turn, or another program changes the index.
 fn try_to_replace<E>(
   index: Path,
@@ -88,6 +101,44 @@ fn try_to_replace<E>(
   keep: Path,
   make: readonly fn([u8]) -> (List<u8>, Text) fails E,
 ) -> Replaced? {
+  // It says that it kept a copy just if there was an index, and then it saved that index's bytes,
+  // as they were when it last looked.
+  claim if succeeds and result is some(replaced) {
+    last outside_target(index, folder) returned target
+      and last read_target(target) returned seen
+      and replaced.kept_copy == (seen.size > 0)
+      and (seen.is_empty() or was_saved(keep, seen))
+  }
+
+  // Nothing but the copy is replaced until that has been saved, or if there's nothing to keep.
+  claim before Draft.publish(next) {
+    last outside_target(index, folder) returned target
+      and last copy_target(keep, target) returned kept
+      and last read_target(target) returned seen
+      and if seen.is_empty() {
+        next.path == target
+      } else {
+        next.path == kept or was_saved(keep, seen)
+      }
+  }
+
+  // Both files are written before either is replaced, so a failed write costs neither.
+  claim before Draft.write(_, _) { Draft.publish never called }
+  claim before Draft.publish(_) { Draft.write never failed }
+
+  // Nothing is written but two files, each of which was first found to be outside the folder.
+  claim before draft.begin(path) { last io.is_within(path, folder) returned false }
+  claim draft.begin.calls.size <= 2 and Draft.write.calls.size <= 2
+  claim never uses files except [
+    files.read,
+    draft.begin,
+    Draft.write,
+    Draft.publish,
+    Disk.unlink,
+    io.sync,
+    io.sync_parent,
+  ]
+
   target = outside_target(index, folder)
   next_index = try draft.begin(target)
   last = read_target(target)
@@ -127,6 +178,12 @@ fn copy_failure(keep: Path, reason: Str) -> CopyFailure {
 
 // Returns where `keep` leads, if that's neither the index nor a document.
 fn copy_target(keep: Path, index: Path) -> Path {
+  claim if succeeds {
+    last file_details.resolve_link(keep) returned resolved
+      and result == resolved
+      and last io.is_same_file(result, index) returned false
+  }
+
   target = file_details.resolve_link(keep)
 
   // `is_same_file` is false while there's no index.
@@ -157,6 +214,11 @@ fn refuse_document_at(target: Path) {
 pub fn read(index: Path, folder: Path) -> List<u8> { read_target(outside_target(index, folder)) }
 
 fn read_target(target: Path) -> List<u8> {
+  claim if succeeds {
+    (result.is_empty() and last io.stat(target) returned none)
+      or (last io.read(target, _) returned contents and result == contents)
+  }
+
   if not is_there(target) { return [] }
   last = io.read(target)
   refuse_document(last)
@@ -171,6 +233,10 @@ fn is_there(target: Path) -> Bool {
 }
 
 fn outside_target(index: Path, folder: Path) -> Path {
+  claim if succeeds {
+    last file_details.resolve_link(index) returned resolved and result == resolved
+  }
+
   // A save follows a link to a file that's missing, but `is_within` doesn't.
   target = file_details.resolve_link(index)
   if io.is_within(target, folder) { fail Refusal.inside_folder }

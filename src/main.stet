@@ -74,6 +74,8 @@ fn replace_index<E>(
   keep: Path?,
   make: readonly fn([u8]) -> (List<u8>, Text) fails E,
 ) {
+  claim if keep is not none { index_file.replace never called }
+
   if keep is some(copy_path) {
     replaced = index_file.replace_and_keep(index_path, folder, copy_path, make)
     Console.print(replaced.summary)
