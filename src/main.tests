@@ -486,3 +486,21 @@ test "of three refreshes at once, the last leaves its copy" with scenarios {
       | "./new.txt\n"
   })
 }
+
+test "no other user can read a new copy, at any point while it's written" with scenarios {
+  with_earlier_copy(() => {
+    remove_file("out/copy")
+    main_host().edit_disk((edit disk) => { disk.default_umask = 0 })
+    operation = each(1..=100)
+    (_, meanwhile) = sim.pause_at_file_operation(
+      operation,
+      1m,
+      () => run_command(keep_command("first")),
+      _ => modes_in("out"),
+    )
+
+    if operation == 100 { expect meanwhile is none }  // So no operation was left out.
+    if meanwhile is some(modes) { expect modes.all(mode => mode == 0o600) }
+    expect modes_in("out") == [0o600]
+  })
+}
