@@ -52,6 +52,8 @@
 - With nothing to keep, it doesn't matter that the copy couldn't have been written.
 - Both files are written in full before either takes its name, and the copy goes first. A run that's
   killed, or whose disk fails, from then on may leave the new copy beside the last index.
+- If another program replaces the index just after the copy is saved, the run starts again. Should it
+  then fail, FILE keeps that copy.
 - A changed stride is reported only in the summary, which is printed after the save. So a run that's
   killed in between, or can't print, doesn't report it.
 - On a disk that ignores modes, such as FAT, a new index has the mount's mode.

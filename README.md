@@ -88,6 +88,24 @@ With no usable index, the list is `./`.
 
 For 500,000 files in the system's cache, `changes` took about 1.5 s, and 0.02 s for one PATH.
 
+## Keeping the last index
+With `--keep FILE`, `refresh` and `rebuild` first save the index that they replace, byte for byte,
+even if it's damaged or the new one is the same. Their last line is then
+`kept a copy of the last index`. This shows what a rebuild took in:
+
+    tmp/main rebuild tmp/docs --index tmp/docs.idx --keep tmp/last.idx
+    tmp/main changes tmp/docs --index tmp/last.idx
+
+To undo it, move FILE back. Like an index, a new copy is private, and an earlier one that's replaced
+keeps its permissions. So if a viewer needed a `chmod`, repeat that after the move.
+
+If the last index is missing or empty, FILE isn't made or changed, and the line isn't printed. A bad
+list, a folder that can't be read or a failed check leaves FILE as it was too.
+
+The command exits 2, names FILE and changes neither file if:
+- FILE is the index itself, or doesn't begin as an index does, even with nothing to keep.
+- There's an index to keep, and FILE is inside FOLDER or can't be written.
+
 ## How it works
 | File in src/ | Its part |
 |-|-|
@@ -98,6 +116,7 @@ For 500,000 files in the system's cache, `changes` took about 1.5 s, and 0.02 s 
 | writer | Copies the blocks that are still right to their new offsets, and encodes the rest |
 | verify, old_indexer | Check the result with the C code, which runs in a sandbox and can only read |
 | changes, differences | Compare the folder with its index, for a report. A failed check uses the same comparison |
+| index_file, draft | Save the index, and any copy of the last one, while other runs wait |
 | format, tree, proofs/ | Aren't compiled. They define an index's bytes and right totals for the claims, and hold the longer proofs |
 
 ## How sure it is
@@ -136,15 +155,27 @@ the counts, the exit code and all about PATHs are only tested. So is that a list
 has to be, and the whole chain, in which a report becomes a list, and a refresh by that list gives
 the old builder's bytes.
 
+**Proved of `--keep`**
+- An index that was there, and wasn't empty, is replaced only after the bytes that were last read
+  from it have been saved where FILE leads.
+- The function that saves them reports a copy just when there was such an index, and then it did
+  save those bytes. Printing that is only tested.
+- If writing either file fails, neither is replaced.
+
+These are about each attempt's calls to write a draft and put it in place. A run starts again if
+another program changes the index, but a change just before the final rename isn't noticed. That the
+calls give a whole, durable file, and keep other runs out, is only tested. So is which FILEs are
+refused, and that a failed check leaves FILE alone.
+
 **Also proved**
 - Parsing a list gives each path that its lines stand for, with either kind of line end, and no
   other. It refuses a list just if one of those is refused. Reading the list, passing it on,
   which paths are refused, and that `./a/` means `a`, are only tested.
 - A sound header's stride is always read. The summary's second line says that the stride is now 64
   just when the last index wasn't empty and had no sound header. Printing it is only tested.
-- Only one file is updated, and only after the system has said that it's outside the folder, with
-  links followed. That the answer is right for each kind of link is only tested, and a link that's
-  changed between the question and the save isn't noticed.
+- Only one file is updated, or two with `--keep`, and only after the system has said that each is
+  outside the folder, with links followed. That the answer is right for each kind of link is only
+  tested, and a link that's changed between the question and the save isn't noticed.
 - No bytes can make the Stet code that decodes an index or a change list panic.
 
 **Checked on every refresh,** unless you pass `--no-check`: the new index equals the old builder's
@@ -162,7 +193,7 @@ details and nothing for each removed path. Entries of closed blocks aren't looke
 - Nothing in the folder changes, even if `--index` is a link or goes through one. If such a link is
   turned to the folder during a refresh, the index may be saved there, but it replaces no document.
 - No link inside the folder is followed.
-- A new index is private at each step of its save, and a file that was there keeps its mode.
+- A new index or copy is private at each step of its save, and a file that was there keeps its mode.
 - The C builder writes what FORMAT.md says, and its lookups find every entry and notice damage.
 
-The limits in package.stet are enforced as it runs: it can write only the `--index` file.
+The limits in package.stet are enforced as it runs: it can write only the `--index` and `--keep` files.
