@@ -120,6 +120,9 @@ The command exits 2, names FILE and changes neither file if:
 | format, tree, proofs/ | Aren't compiled. They define an index's bytes and right totals for the claims, and hold the longer proofs |
 
 ## How sure it is
+The proofs are about the program's parts. That each command passes them the right files and options,
+and saves or prints just what they return, is only tested.
+
 **Proved, with or without `--no-check`.** If a refresh succeeds:
 - Given a complete list, the new index has the bytes that FORMAT.md gives for the folder.
 - Whatever the list leaves out, each folder's totals are the sum of all that's beneath it in the
@@ -133,39 +136,37 @@ The command exits 2, names FILE and changes neither file if:
 The first three have these conditions:
 - The last index followed FORMAT.md and had right totals, as a refresh's own result does. Any damage
   to a block changed its checksum. If the header or the table fails its own, no block is used.
-- Each scan reported what's really in the folder, or for the totals, just well-formed paths. It's
-  proved that each step of a walk adds a wanted entry and skips no folder that could hold one. That
-  the scans match the disk is only tested.
+- Each scan reported what's really in the folder, which is only tested. The totals need less: they
+  add up as long as the scanned paths are spelled as FORMAT.md says.
 - A *complete* list names each path that changed, or a folder above it, apart from the paths of
   damaged blocks. That it may leave out the folders that were made or removed above a listed path,
   or spell a name in another way that the disk accepts, is only tested.
 
-They stop at the bytes that are handed over to be saved. They don't say that a refresh succeeds, or
-that it reuses any block. That the C builder follows FORMAT.md is only tested.
+That a refresh succeeds, that it reuses any block, and that the C builder follows FORMAT.md are only
+tested.
 
 **Proved of `changes`**
 - It only reads files, and no difference that it finds is at a damaged block's paths.
 - Without PATHs, and on the first two conditions above, each difference that it finds is real. It
   misses none, apart from those at a damaged block's paths or beneath a folder that it reports.
-- A list covers each path that it's made from. Every item but `./` is proved to be one that a refresh
-  parses, and `./` is tested.
+- When paths are written as a list, it names each of them or a folder above it. A refresh can parse
+  every item, though for `./` that's only tested.
 
-These don't say that an index is found usable. The numbers of what's added or removed, the wording,
-the counts, the exit code and all about PATHs are only tested. So is that a list is no wider than it
-has to be, and the whole chain, in which a report becomes a list, and a refresh by that list gives
-the old builder's bytes.
+The rest is only tested: that a sound index is accepted, the numbers on an added or removed line, the
+wording, the counts, the exit code and all about PATHs. So is that `--list` names no more than it has
+to, and that a refresh by that list gives the old builder's bytes.
 
 **Proved of `--keep`**
-- An index that was there, and wasn't empty, is replaced only after the bytes that were last read
-  from it have been saved where FILE leads.
-- The function that saves them reports a copy just when there was such an index, and then it did
-  save those bytes. Printing that is only tested.
-- If writing either file fails, neither is replaced.
+- An index that isn't empty is replaced only after its bytes were written to a copy, and the copy
+  was put at FILE. That the copy holds nothing else is only tested.
+- A save that succeeds reports a copy just when there was such an index, and then it did make one.
+- Both files are written under hidden names first, and if that fails, neither is replaced. A kill or
+  a disk failure after that may leave FILE replaced, or both.
 
-These are about each attempt's calls to write a draft and put it in place. A run starts again if
-another program changes the index, but a change just before the final rename isn't noticed. That the
-calls give a whole, durable file, and keep other runs out, is only tested. So is which FILEs are
-refused, and that a failed check leaves FILE alone.
+That the copy is whole and survives a power cut, that other runs wait, which FILEs are refused, and
+that a failed check leaves FILE alone are only tested. The copy is of the index as the run last read
+it. A run starts again if another program changes the index, but a change just before the final
+rename is lost, with no copy.
 
 **Also proved**
 - Parsing a list gives each path that its lines stand for, with either kind of line end, and no
@@ -180,9 +181,9 @@ refused, and that a failed check leaves FILE alone.
 
 **Checked on every refresh,** unless you pass `--no-check`: the new index equals the old builder's
 byte for byte, and the old lookups find each entry of the opened blocks and none that was removed.
-It's proved that the function which makes the index returns one only if the old builder, run on that
-folder with that stride, wrote the same bytes, and the old lookups gave each of those entries' exact
-details and nothing for each removed path. Entries of closed blocks aren't looked up.
+It's proved that an index passes only if the old builder, run on that folder with that stride, wrote
+the same bytes, and the old lookups gave the expected answer for each path that they were asked about.
+That they're asked about all of those paths isn't proved. Entries of other blocks aren't looked up.
 
 **Only tested**
 - The built program succeeds and gives the C builder's bytes, after random changes and damage on
