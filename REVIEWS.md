@@ -62,3 +62,47 @@ program, and README.md now names each gap.
 - The new index's bytes are added to the end of the copy, and the index is saved empty.
 - The check asks the old lookups about no path at all.
 - `changes` without PATHs compares nothing.
+
+## 2027-01-06, at 099a46d
+A second look at the same code, where the review above didn't go. Its findings still stand.
+
+### What I tried
+- Other places for FOLDER: a home folder, those above and beneath it, system folders, `..`, and one
+  that holds the program.
+- `lookup` and PATHs that look like options. Pipes, devices and closed input as the list or the index,
+  odd and 254-byte names for the index and the copy, and a list that's cut short as it's printed.
+- 3,400 indexes with bad blocks or tables but right checksums, through `lookup`, `changes` and
+  `refresh`. Nothing crashed, and no checked refresh saved a wrong index.
+- 6,400 runs while folders were being moved, removed and swapped for links that lead outside. Nothing
+  from outside got in. Eleven refreshes exited 2, for a path that had just gone or become a link.
+- Access lists, attributes, another owner, hard links to the index, a low limit on open files, Ctrl-C,
+  and a kill of the old builder's process alone.
+- Totals of 2^63 − 1 and 2^63 bytes, and an index of 1.2 GB, whose checked refresh took 39 s.
+
+### Bugs
+1. **The user's home folder can't be rebuilt or checked,** and nor can the folder above it.
+
+       mkdir -p users/ann/Documents; echo Hello > users/ann/Documents/a.txt
+       HOME=$PWD/users/ann tmp/main rebuild users/ann --index home.idx
+
+   It should write the index. The folder can be read, the index is outside it, and the only place
+   that NOTES.md rules out is /dev/shm. It printed `refresher: Permission denied: users/ann` and exited
+   2, even for root. So did `refresh` with its check, which is the default. The message sends the user
+   to look at permissions that are fine. `refresh --no-check` and `changes` work on that folder, and
+   `rebuild` works on `users/ann/Documents`.
+2. **Minor: if the old builder is killed, the run panics, with the exit code of a saved index.** I ran
+   `rebuild docs --index i --keep k` on 200,000 files, and sent SIGKILL to the builder's process alone,
+   as the system may when memory runs out. It should give a message and exit 2, as README.md says of
+   "any other failure". It printed `Panic at std/foreign.stet:193` and a stack trace, left two hidden
+   drafts behind, and exited 101. The index was unchanged, but README.md's only meaning for 101 is
+   that the index was saved and the summary couldn't be printed. A checked refresh with `--keep`
+   under `ulimit -n 16` also panicked with 101.
+
+### For the owner to decide
+1. **`changes` can call an index with wrong totals up to date.** I damaged the top folder's total in a
+   way that kept the block's checksum. `lookup .` gave 5160979994617 bytes in place of 4398046523449,
+   `changes` exited 0, and `refresh --no-check` kept the block. README.md names this gap, though not
+   for `changes`. A checked refresh did fail, with `the same files, but other bytes`, which doesn't
+   say that `rebuild` is the way out. For 164 of the 3,400 indexes, even listing `.` failed so.
+2. **A viewer that reads the index by a hard link is left with the last one.** After a refresh, the
+   other name still had the old bytes, with no warning. That comes with saving by a rename.
