@@ -64,7 +64,8 @@ program, and README.md now names each gap.
 - `changes` without PATHs compares nothing.
 
 ## 2027-01-06, at 099a46d
-A second look at the same code, where the review above didn't go. Its findings still stand.
+A second look at the same code, where the review above didn't go. I found three bugs, and didn't
+retry its findings.
 
 ### What I tried
 - Other places for FOLDER: a home folder, those above and beneath it, system folders, `..`, and one
@@ -78,9 +79,21 @@ A second look at the same code, where the review above didn't go. Its findings s
 - Access lists, attributes, another owner, hard links to the index, a low limit on open files, Ctrl-C,
   and a kill of the old builder's process alone.
 - Totals of 2^63 − 1 and 2^63 bytes, and an index of 1.2 GB, whose checked refresh took 39 s.
+- The real `main` on a simulated disk that ignores case, from a test in a scratch copy.
+
+I didn't try a real disk that ignores case, or a power cut.
 
 ### Bugs
-1. **The user's home folder can't be rebuilt or checked,** and nor can the folder above it.
+1. **Where the disk ignores case, a removed file stays in the index if it's listed in other capitals.**
+   I saw this on the simulated disk, with `ignores_case = true`. I indexed `docs`, which held `b/c.txt`
+   (5 bytes), removed that file, and gave `b/C.TXT` to `refresh docs - -i index --no-check`.
+
+   The entry should go, since README.md says that a complete list may "spell a name in another way that
+   the disk accepts". The refresh exited 0 with `0 removed`. `lookup b/c.txt` still found the file, and
+   `lookup b` gave `bytes=5 files=1` for an empty folder. Listing `B/c.txt` does remove it, and a changed
+   file that's listed in other capitals does get in. NOTES.md promises less than README.md, as it speaks
+   only of a path that the disk finds. The check can't run on that disk, so I didn't try it.
+2. **The user's home folder can't be rebuilt or checked,** and nor can the folder above it.
 
        mkdir -p users/ann/Documents; echo Hello > users/ann/Documents/a.txt
        HOME=$PWD/users/ann tmp/main rebuild users/ann --index home.idx
@@ -90,7 +103,7 @@ A second look at the same code, where the review above didn't go. Its findings s
    2, even for root. So did `refresh` with its check, which is the default. The message sends the user
    to look at permissions that are fine. `refresh --no-check` and `changes` work on that folder, and
    `rebuild` works on `users/ann/Documents`.
-2. **Minor: if the old builder is killed, the run panics, with the exit code of a saved index.** I ran
+3. **Minor: if the old builder is killed, the run panics, with the exit code of a saved index.** I ran
    `rebuild docs --index i --keep k` on 200,000 files, and sent SIGKILL to the builder's process alone,
    as the system may when memory runs out. It should give a message and exit 2, as README.md says of
    "any other failure". It printed `Panic at std/foreign.stet:193` and a stack trace, left two hidden
