@@ -1,9 +1,7 @@
 # Notes
 
 ## Open questions about the spec
-- **May `--keep` name a file in the folder?** The ticket says "a path of my choice", but saving one
-  there would break rule 6. So that's refused whenever there's an index to keep. If FILE is a link,
-  or goes through one, what counts is where it leads.
+None.
 
 ## Rules that must always hold
 1. If I list everything that changed, I get the very bytes that the old builder would write, with
@@ -49,6 +47,8 @@
 - A `--keep` file is the index itself under any spelling, and so is a link or a hard link to it. As
   for `--index`, a folder, a pipe, a device or a path that can't be looked at, such as one through a
   file or a link into a missing folder, is refused too, even with nothing to keep.
+- A `--keep` file inside the folder is refused whenever there's an index to keep. If FILE is a link,
+  or goes through one, what counts is where it leads.
 - With nothing to keep, it doesn't matter that the copy couldn't have been written.
 - Both files are written in full before either takes its name, and the copy goes first. A run that's
   killed, or whose disk fails, from then on may leave the new copy beside the last index.
