@@ -504,3 +504,18 @@ test "no other user can read a new copy, at any point while it's written" with s
     expect modes_in("out") == [0o600]
   })
 }
+
+test "a list may start with a byte-order mark" with scenarios {
+  with_tool(() => {
+    expect run_command(refresh_command("-"), input: "\u{feff}").exit_code == 0
+    write_file("docs/d", "dd")
+    write_file("docs/e", "eee")
+    expect run_command(refresh_command("-"), input: "\u{feff}d\r\ne\r\n").stdout == """
+      blocks: 0 reused (0 moved), 1 written, 0 found damaged
+      entries: 2 read, 0 removed, 1 with totals redone
+
+      """
+    expect run_command(refresh_command("-"), input: "\u{feff}../d\ne\n")
+      == refusal("change 1: expected a path relative to the folder, with no .. in it, but got ../d")
+  })
+}
