@@ -14,9 +14,9 @@ pub fn parse(list: [u8], separator: u8) -> List<List<u8>> {
 
   // No listed path is lost, and none is made up.
   claim if succeeds {
-    every item in items {
+    every at, item in items {
       every path: [u8] {
-        if stands_for(item, path, separator) {
+        if stands_for_at(at, item, path, separator) {
           paths.parse_place(path) is some(place) and result.has(place)
         }
       }
@@ -25,9 +25,9 @@ pub fn parse(list: [u8], separator: u8) -> List<List<u8>> {
 
   claim if succeeds {
     every place in result {
-      any item in items {
+      any at, item in items {
         any path: [u8] {
-          stands_for(item, path, separator) and paths.parse_place(path) == place
+          stands_for_at(at, item, path, separator) and paths.parse_place(path) == place
         }
       }
     }
@@ -36,7 +36,7 @@ pub fn parse(list: [u8], separator: u8) -> List<List<u8>> {
   // A list is refused only for a bad path, and with the position of the item that stands for it.
   claim if fails BadItem(bad) {
     bad.index < items.size
-      and stands_for(items[bad.index], bad.item, separator)
+      and stands_for_at(bad.index, items[bad.index], bad.item, separator)
       and paths.parse_place(bad.item) is none
   }
 
@@ -54,6 +54,12 @@ pub fn parse(list: [u8], separator: u8) -> List<List<u8>> {
 
 spec fn stands_for(item: [u8], path: [u8], separator: u8) -> Bool {
   path.size > 0 and (item == path or (separator == '\n' and item == path + ['\r']))
+}
+
+// The first item also stands for what it would without a byte-order mark.
+spec fn stands_for_at(at: Int, item: [u8], path: [u8], separator: u8) -> Bool {
+  stands_for(item, path, separator)
+    or (at == 0 and item.starts_with([0xef, 0xbb, 0xbf]) and stands_for(item[3..], path, separator))
 }
 
 // Returns a list that covers each of these paths of an index. It's in order, and no item is at or

@@ -519,3 +519,62 @@ test "a list may start with a byte-order mark" with scenarios {
       == refusal("change 1: expected a path relative to the folder, with no .. in it, but got ../d")
   })
 }
+
+// Part of each of these could be taken for the work of the tool that wrote the list, or leaves no
+// room in a name for that.
+const tricky_paths: List<Text> = [
+  "d",
+  "d\r",
+  "e/f",
+  "\u{feff}",
+  "\u{feff}d",
+  "\u{feff}\u{feff}d",
+  "\u{feff}e/f",
+  "n".repeat(255),
+  "n".repeat(254) + "\r",
+  "o".repeat(253) + "/f",
+]
+
+type Picks = List<u8> where it.size <= 4
+
+table Ending | text: Str {
+  newline    | "\n"
+  windows    | "\r\n"
+  zero       | "\0"
+}
+
+data ListForm { has_mark: Bool, ending: Ending, ends_last_path: Bool }
+
+// Adds each picked file, or removes it if it's there. Returns a complete list.
+fn toggle_files(picks: Picks, form: ListForm) -> Text {
+  changed = picks.map(pick => copy tricky_paths[Int(pick) % tricky_paths.size])
+  for path in changed {
+    file = "docs/{path}"
+    if read_file(file) is none { write_file(file, "new") } else { remove_file(file) }
+  }
+
+  start = if form.has_mark { "\u{feff}" } else { "" }
+  end = if form.ends_last_path { form.ending.text } else { "" }
+  "{start}{changed.join(form.ending.text)}{end}"
+}
+
+// With no last index, a refresh reads the whole folder, whatever the list.
+fn fresh_index() -> List<u8>? {
+  expect run_command("refresh docs - -i fresh --no-check").exit_code == 0
+  read_file_bytes("fresh")
+}
+
+test "a complete list brings the index up to date, however it's written" (
+  first: Picks,
+  then: Picks,
+  form: ListForm,
+) with scenarios {
+  with_tool(() => {
+    _ = toggle_files(first, form)
+    expect run_command(refresh_command("-")).exit_code == 0
+    list = toggle_files(then, form)
+    command = refresh_command(if form.ending is :zero { "- -z" } else { "-" })
+    expect run_command(command, input: list).exit_code == 0
+    expect fresh_index() == saved_index()
+  })
+}
