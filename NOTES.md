@@ -5,7 +5,8 @@ None.
 
 ## Rules that must always hold
 1. If I list everything that changed, I get the very bytes that the old builder would write, with
-   either kind of line end, even if a name ends in a carriage return.
+   either kind of line end and with or without a byte-order mark, even if a name ends in a carriage
+   return or starts with a mark.
 2. Every folder's total is the sum of what's beneath it, even if my list left something out.
 3. A block that fails its checksum is read again from the folder. Nothing in it is ever reused.
 4. Unless I turn the check off, an index that the old code disagrees with is never saved.
@@ -29,12 +30,14 @@ None.
 - A list needn't name the folders above a listed path, even if they were made or removed.
 - The index spells each name as its folder lists it. If the disk finds a listed path by another
   spelling, as a Mac's does after a rename to capitals, the folder with that name is read again.
-- Empty paths in a list are skipped. Spaces and a byte-order mark count as part of a name. An absolute
-  path, or one with `..` in it, is refused with its line's number, and none of the list is applied.
-  That goes for both paths of a line that ends in a carriage return, so a file whose name is `..`
-  and a carriage return needs `-z` or a Windows line end.
+- Empty paths in a list are skipped. Spaces count as part of a name. An absolute path, or one with
+  `..` in it, is refused with its line's number, and none of the list is applied. That goes for
+  each path that an item stands for. So a file whose name is `..` and a carriage return needs `-z`
+  or a Windows line end, and a path in a folder whose name is just a byte-order mark needs `./`
+  before it to come first.
 - A listed name that the disk can't hold, such as one that's too long, is a failure. But without
-  `-z`, one that ends in a carriage return, which may be from a line end, just isn't there.
+  `-z`, one that ends in a carriage return, which may be from a line end, just isn't there. Nor is
+  one that's too long only because of the mark that starts the list.
 - A folder that has to be read and can't be is a failure. It's never taken to be empty.
 - The whole folder is read if the index is missing or empty, if its header or table is damaged, if a
   block that has to be decoded passes its checksum but makes no sense, or if a damaged block held a

@@ -33,6 +33,8 @@ its checksum is read again from the folder, even if the list is empty.
 
 Lines may have Windows line ends, and a name may really end in a carriage return. So without `-z`, a
 line that ends in one stands for two paths: the line as it is, and the line without that last byte.
+Likewise, if a list starts with a byte-order mark (the bytes EF BB BF), with or without `-z`, its
+first item stands for two: as it is, and without the mark. Anywhere else, a mark is part of a name.
 
 A refresh keeps the last index's stride, and uses 64 if the file is missing or empty. If its header
 is damaged or cut short, the refresh reads the whole folder, and the summary's second line is
@@ -169,9 +171,9 @@ it. A run starts again if another program changes the index, but a change just b
 rename is lost, with no copy.
 
 **Also proved**
-- Parsing a list gives each path that its lines stand for, with either kind of line end, and no
-  other. It refuses a list just if one of those is refused. Reading the list, passing it on,
-  which paths are refused, and that `./a/` means `a`, are only tested.
+- Parsing a list gives each path that its lines stand for, with either kind of line end and with
+  or without a byte-order mark, and no other. It refuses a list just if one of those is refused.
+  Reading the list, passing it on, which paths are refused, and that `./a/` means `a`, are only tested.
 - A sound header's stride is always read. The summary's second line says that the stride is now 64
   just when the last index wasn't empty and had no sound header. Printing it is only tested.
 - Only one file is updated, or two with `--keep`, and only after the system has said that each is

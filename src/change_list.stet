@@ -5,9 +5,27 @@ import ./paths
 
 pub data BadItem { index: Size, item: List<u8> }
 
+pub data ChangeList {
+  places: List<List<u8>>,
+  is_from_lines: Bool = true,
+  marked_count: Size = 0,  // this many of the first places start with the list's byte-order mark
+} where marked_count <= places.size
+
+// Whether the name at this place may have a line end or the list's mark stuck to it.
+pub fn ChangeList.may_have_lengthened(self, place: [u8]) -> Bool {
+  (@is_from_lines and place.ends_with("\r"))
+    or (any_starts_at(@places[..@marked_count], place)
+      and not any_starts_at(@places[@marked_count..], place))
+}
+
+fn any_starts_at(places: [List<u8>], highest: [u8]) -> Bool {
+  places.any(place => paths.highest_part(place) == highest)
+}
+
 // Returns the place of each listed path, and skips empty ones. A carriage return at the end of a
-// line may belong to a Windows line end or to a name, so that line stands for both paths.
-pub fn parse(list: [u8], separator: u8) -> List<List<u8>> {
+// line may belong to a Windows line end or to a name, so that line stands for both paths. Likewise,
+// a byte-order mark at the start may belong to the list or to its first name.
+pub fn parse(list: [u8], separator: u8) -> ChangeList {
   spec items = list.split(separator).remaining()
 
   claim never panics
@@ -17,14 +35,14 @@ pub fn parse(list: [u8], separator: u8) -> List<List<u8>> {
     every at, item in items {
       every path: [u8] {
         if stands_for_at(at, item, path, separator) {
-          paths.parse_place(path) is some(place) and result.has(place)
+          paths.parse_place(path) is some(place) and result.places.has(place)
         }
       }
     }
   }
 
   claim if succeeds {
-    every place in result {
+    every place in result.places {
       any at, item in items {
         any path: [u8] {
           stands_for_at(at, item, path, separator) and paths.parse_place(path) == place
@@ -40,13 +58,24 @@ pub fn parse(list: [u8], separator: u8) -> List<List<u8>> {
       and paths.parse_place(bad.item) is none
   }
 
-  var places = List<List<u8>>()
+  var places = List<List<u8>>(), marked_count: Size = 0
   for index, item in list.split(separator).list() {
-    if item.is_empty() { continue }
-    places.push(paths.parse_place(item) else fail BadItem { index, item })
-    if separator == '\n' and item.strip_suffix("\r") is some(shorter) and not shorter.is_empty() {
-      places.push(paths.parse_place(shorter) else fail BadItem { index, item: shorter })
+    places.append(places_for(index, item, separator))
+    if index == 0 and item.strip_prefix(paths.byte_order_mark) is some(unmarked) {
+      marked_count = places.size
+      places.append(places_for(index, unmarked, separator))
     }
+  }
+
+  ChangeList { places, is_from_lines: separator == '\n', marked_count }
+}
+
+fn places_for(index: Size, item: [u8], separator: u8) -> List<List<u8>> {
+  var places = List<List<u8>>()
+  if item.is_empty() { return places }
+  places.push(paths.parse_place(item) else fail BadItem { index, item })
+  if separator == '\n' and item.strip_suffix("\r") is some(shorter) and not shorter.is_empty() {
+    places.push(paths.parse_place(shorter) else fail BadItem { index, item: shorter })
   }
 
   places
@@ -166,21 +195,30 @@ fn outermost(take all: List<[u8]>) -> List<[u8]> {
 }
 
 test "items end at the separator, or at the end" {
-  expect parse("a\n\n./b/c/", '\n') == ["/a".bytes, "/b/c".bytes]
-  expect parse("a\nb\0c\0", 0) == ["/a\nb".bytes, "/c".bytes]
-  expect parse("", '\n').is_empty()
-  expect parse("./", each(0, '\n')) == ["".bytes]
+  expect parse("a\n\n./b/c/", '\n').places == ["/a".bytes, "/b/c".bytes]
+  expect parse("a\nb\0c\0", 0).places == ["/a\nb".bytes, "/c".bytes]
+  expect parse("", '\n').places.is_empty()
+  expect parse("./", each(0, '\n')).places == ["".bytes]
   expect parse("a\n\n../b\n", '\n') fails BadItem { index: 2, .. }
   expect parse("a\0b\0", '\n') fails BadItem { index: 0, .. }
 }
 
 test "a line that ends in a carriage return stands for two paths" {
-  expect parse("Icon\r\nplan\nmemo\r", '\n')
+  expect parse("Icon\r\nplan\nmemo\r", '\n').places
     == ["/Icon\r".bytes, "/Icon".bytes, "/plan".bytes, "/memo\r".bytes, "/memo".bytes]
-  expect parse("a \r\r\n", '\n') == ["/a \r\r".bytes, "/a \r".bytes]
-  expect parse("\r\n", '\n') == ["/\r".bytes]
+  expect parse("a \r\r\n", '\n').places == ["/a \r\r".bytes, "/a \r".bytes]
+  expect parse("\r\n", '\n').places == ["/\r".bytes]
   expect parse("a\r\n\r\n..\r\n", '\n') fails BadItem { index: 2, .. }
-  expect parse("a\r\0..\r", 0) == ["/a\r".bytes, "/..\r".bytes]
+  expect parse("a\r\0..\r", 0).places == ["/a\r".bytes, "/..\r".bytes]
+}
+
+test "a first item that starts with a byte-order mark stands for two" {
+  expect parse("\u{feff}a\r\n\u{feff}b", '\n').places
+    == ["/\u{feff}a\r", "/\u{feff}a", "/a\r", "/a", "/\u{feff}b"].map(place => copy place.bytes)
+  expect parse("\u{feff}\u{feff}a\0", 0).places == ["/\u{feff}\u{feff}a".bytes, "/\u{feff}a".bytes]
+  expect parse("\u{feff}", each(0, '\n')).places == ["/\u{feff}".bytes]
+  expect parse("\n\u{feff}a", '\n').places == ["/\u{feff}a".bytes]
+  expect parse("\u{feff}{each("/a", "../a", "..\r")}\nb", '\n') fails BadItem { index: 0, .. }
 }
 
 test "the nearest folder that an item can carry stands for a path that it can't" {

@@ -154,7 +154,7 @@ fn list_for(last: [u8], separator: u8) -> List<u8> {
 fn refreshed_by_list(last: [u8], separator: u8) -> List<u8> {
   changed = change_list.parse(list_for(last, separator), separator)
   top = io.Folder.open_to_read("docs")
-  refresh.refresh(top, Index.read(last), changed, separator != 0).patched.file
+  refresh.refresh(top, Index.read(last), changed).patched.file
 }
 
 // Gives some files and folders names that are hard to put on a line.

@@ -2,7 +2,7 @@
 import cli
 import io
 import system
-import ./change_list
+import ./change_list { ChangeList }
 import ./changes
 import ./differences
 import ./entries { Details, Stride }
@@ -59,7 +59,7 @@ fn separator_for(null: Bool) -> u8 {
   if null { 0 } else { '\n' }
 }
 
-fn read_changes(file: Path?, separator: u8) -> List<List<u8>> {
+fn read_changes(file: Path?, separator: u8) -> ChangeList {
   var reader = io.reader_or_stdin(file)
   list = reader.read_all()
   change_list.parse(list, separator) catch bad {
@@ -95,14 +95,14 @@ fn run_refresh(index_path: Path, folder: Path, list: Path?, settings: Refresh) {
 fn next_index(
   folder: Path,
   last_file: [u8],
-  changed: [List<u8>],
+  changed: ChangeList,
   settings: Refresh,
 ) -> (List<u8>, Text) {
   // With or without the checks, it's the refresh of the last index for the whole list, from this
   // folder.
   claim if succeeds {
     last Index.read(last_file) returned last_index
-      and last refresh.refresh(_, last_index, changed, _) returned refreshed
+      and last refresh.refresh(_, last_index, changed) returned refreshed
       and refreshed.patched.file == result.0
   }
 
@@ -126,7 +126,7 @@ fn next_index(
   }
 
   last = Index.read(last_file)
-  refreshed = refresh.refresh(io.Folder.open_to_read(folder), last, changed, not settings.null)
+  refreshed = refresh.refresh(io.Folder.open_to_read(folder), last, changed)
   var summary = summarize(last, refreshed)
   if not settings.no_check {
     verify.against_rebuild(refreshed.patched.file, folder, last.stride)

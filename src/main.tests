@@ -578,3 +578,24 @@ test "a complete list brings the index up to date, however it's written" (
     expect fresh_index() == saved_index()
   })
 }
+
+test "a name that's too long is a failure, unless the list's mark made it so" with scenarios {
+  with_tool(() => {
+    index_and_edit()
+    (options, end) = each(("-", "\n"), ("-", "\r\n"), ("- -z", "\0"))
+    name = "\u{feff}" + "n".repeat(253)
+    path = name + each("", "/f")
+    expect run_command(refresh_command(options), input: "{path}{end}").exit_code == 0
+    for list in [
+      "a.txt{end}{path}",
+      "{path}{end}{path}",
+      "./{path}",
+      "\u{feff}{path}",
+      "\u{feff}b/{name}",
+      "\u{feff}{"n".repeat(256)}",
+    ] {
+      failed = run_command(refresh_command(options), input: "{list}{end}")
+      expect failed.exit_code == 2 and failed.stderr.contains("invalid")
+    }
+  })
+}

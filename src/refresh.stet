@@ -3,6 +3,7 @@ part proofs/refresh
 
 import io
 import ./block
+import ./change_list { ChangeList }
 import ./entries { Entry, Stride, are_in_order, has_path, is_well_formed }
 import ./format { index_of }
 import ./index { Index }
@@ -22,8 +23,9 @@ pub data Refreshed {
 }
 
 // A changed place stands for all that's beneath it too, so that a folder can be moved or removed.
-// `is_from_lines` says that a carriage return at the end of a place may be from a line end.
-pub fn refresh(top: io.Folder, last: Index, changed: [List<u8>], is_from_lines: Bool) -> Refreshed {
+pub fn refresh(top: io.Folder, last: Index, list: ChangeList) -> Refreshed {
+  spec changed = list.places
+
   // A complete list gives the old builder's bytes, whichever blocks are damaged.
   claim every before: List<Entry> {
     every after: List<Entry> {
@@ -67,7 +69,7 @@ pub fn refresh(top: io.Folder, last: Index, changed: [List<u8>], is_from_lines: 
   claim if succeeds and last.is_blank() { result.started_over }
 
   if last.is_blank() { return start_over(top, last) }
-  reread(top, last, changed, is_from_lines) catch e {
+  reread(top, last, list) catch e {
     match e {
       // A block made no sense, or a damaged one hid a change that wasn't listed.
       block.Malformed(_) | patch.Orphan(_) => start_over(top, last)
@@ -170,7 +172,9 @@ fn start_over(top: io.Folder, last: Index) -> Refreshed {
   }
 }
 
-fn reread(top: io.Folder, last: Index, changed: [List<u8>], is_from_lines: Bool) -> Refreshed {
+fn reread(top: io.Folder, last: Index, list: ChangeList) -> Refreshed {
+  spec changed = list.places
+
   claim every before: List<Entry> {
     every after: List<Entry> {
       if succeeds
@@ -202,8 +206,8 @@ fn reread(top: io.Folder, last: Index, changed: [List<u8>], is_from_lines: Bool)
     }
   }
 
-  places = exactly_spelled(top, widened(top, last, changed))
-  if not is_from_lines { scan.refuse_invalid_returns(top, places) }
+  places = exactly_spelled(top, widened(top, last, list.places))
+  scan.refuse_invalid_names(top, places, list)
   damaged = last.damaged_spans()
   stale = stale_paths(places, damaged)
   found = read_stale(top, places, damaged, stale)

@@ -5,8 +5,8 @@ import ./samples { Leaf, Names, SmallStride }
 
 with Fs, Disk, FileInfo, FileControl = FakeDisk.new()
 
-fn refreshed(last: [u8], changed: [List<u8>], is_from_lines: Bool = true) -> Refreshed {
-  refresh(io.Folder.open_to_read("docs"), Index.read(last), changed, is_from_lines)
+fn refreshed(last: [u8], changed: [List<u8>]) -> Refreshed {
+  refresh(io.Folder.open_to_read("docs"), Index.read(last), ChangeList { places: changed })
 }
 
 test "a complete list gives the old builder's bytes, whichever blocks are damaged" (

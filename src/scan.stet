@@ -3,30 +3,42 @@
 import file_trees { WalkAction, WalkEntry }
 import io
 import system
+import ./change_list { ChangeList }
 import ./entries { Entry, Totals, are_in_order, has_path }
 import ./paths { name_of }
 import ./spans { Spans }
 import ./tree
 
-// What's at this place, if anything. With the carriage return of a line end, a real name may become
-// one that the disk can't hold, such as one byte too long. Nothing is there, so that's no failure.
+// What's at this place, if anything. With a line end's carriage return or a list's byte-order mark,
+// a real name may become too long for the disk. Nothing is there, so that's no failure.
 pub fn stat_at(top: io.Folder, place: [u8]) -> io.Stat? {
   claim if succeeds {
     (last io.Folder.stat returned seen and seen == result)
-      or (place.ends_with("\r")
+      or (may_be_lengthened(place)
         and result is none
         and io.Folder.stat failed io.Error { reason: :invalid, .. })
   }
 
   top.stat(name_of(place)) catch e {
-    if e.reason is :invalid and place.ends_with("\r") { none } else { fail e }
+    if e.reason is :invalid and may_be_lengthened(place) { none } else { fail e }
   }
 }
 
-// Fails for the names that `stat_at` lets pass, where no line end can be to blame for them.
-pub fn refuse_invalid_returns(top: io.Folder, places: [List<u8>]) {
+fn may_be_lengthened(place: [u8]) -> Bool { place.ends_with("\r") or has_mark(place) }
+
+// Only the first name of a path can have a list's mark.
+fn has_mark(place: [u8]) -> Bool {
+  place.starts_with("/")
+    and place[1..].starts_with(paths.byte_order_mark)
+    and not place[1..].has('/')
+}
+
+// Fails for the names that `stat_at` lets pass, where the list's form can't be to blame for them.
+pub fn refuse_invalid_names(top: io.Folder, places: [List<u8>], list: ChangeList) {
   for place in places {
-    if place.ends_with("\r") { _ = top.stat(name_of(place)) }
+    if may_be_lengthened(place) and not list.may_have_lengthened(place) {
+      _ = top.stat(name_of(place))
+    }
   }
 }
 
@@ -41,7 +53,10 @@ pub fn can_ask_about(top: io.Folder, place: [u8]) -> Bool {
 }
 
 // Each place above this one has to be a folder.
-pub fn is_folder(top: io.Folder, place: [u8]) -> Bool { top.stat(name_of(place))?.kind == :folder }
+pub fn is_folder(top: io.Folder, place: [u8]) -> Bool {
+  stat = if has_mark(place) { stat_at(top, place) } else { top.stat(name_of(place)) }
+  stat?.kind == :folder
+}
 
 // Returns the entries at this place and beneath it that are in `wanted`, in any order. It doesn't
 // enter a folder that has none of them. Each place above this one has to be a folder.

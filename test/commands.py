@@ -65,6 +65,39 @@ run("refresh", "docs", "-", "-i", "index", input=b"late.txt\r\n")
 run("refresh", "docs", "-", "-i", "index", input=b"n" * 255 + b"\r\n")
 assert "invalid" in run("refresh", "docs", "-", "-i", "index", "-z", input=b"n" * 255 + b"\r\0", code=2)
 
+# A byte-order mark at the start may belong to the list or to a name. Anywhere else it's a name's.
+MARK = "\ufeff"
+CHECKED = "checked against a full rebuild and the old lookups\n"
+
+
+def refresh_marked(list, *options, code=0):
+    return run("refresh", "marked", "-", "-i", "marked.idx", *options, input=list.encode(), code=code)
+
+
+def summary(read_count):
+    return (
+        "blocks: 0 reused (0 moved), 1 written, 0 found damaged\n"
+        f"entries: {read_count} read, 0 removed, 1 with totals redone\n"
+    )
+
+
+make_file("marked/a", 3)
+assert refresh_marked(MARK, "--no-check") == "no usable index, so the whole folder was read\n" + summary(2)
+make_file("marked/b", 2)
+make_file("marked/c", 3)
+assert refresh_marked(f"{MARK}b\r\nc\r\n", "--no-check") == summary(2)
+make_file("marked/d", 1)
+make_file(f"marked/{MARK}d", 2)
+assert refresh_marked(f"{MARK}d\n") == summary(2) + CHECKED
+make_file("marked/e", 1)
+make_file("marked/f", 2)
+assert "added ./f bytes=2" in refresh_marked(f"e\n{MARK}f\n", code=1)
+assert "change 1" in refresh_marked(f"{MARK}../e\nf\n", "--no-check", code=2)
+make_file("marked/two\nlines", 1)
+assert refresh_marked(f"{MARK}e\0two\nlines\0f", "-z") == summary(3) + CHECKED
+make_file("marked/" + "n" * 255, 4)
+assert refresh_marked(MARK + "n" * 255 + "\r\n") == summary(1) + CHECKED
+
 # A failed check goes on to show all that the list missed, and nothing that it had.
 for name, size in [("a.txt", 6), ("letters/ann.txt", 2), ("old/x", 6), ("old/sub/y", 8), ("plan", 1)]:
     make_file(f"earlier/{name}", size)

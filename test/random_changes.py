@@ -10,6 +10,8 @@ from helpers import make_file, outputs, read, rebuilt, run
 NAMES = [b"a", b"a.b", b"a0", b"a\x01", b"-b ", b"new\nline", b"\xff", b"\xc3\xa9", "\U0010feff".encode(), b"n" * 255]
 # These could be taken for part of a line end, and the last has no room for one more byte.
 NAMES += [b"a\r", b"a\r\r", b"\r", b"n" * 254 + b"\r"]
+MARK = "\ufeff".encode()
+NAMES += [MARK + b"a"]
 
 
 def is_folder(path):
@@ -55,6 +57,10 @@ def change(rng):
     elif kind > 4:
         make_file(path, rng.randrange(1 << rng.randrange(20)), rng.randrange(-(1 << 30), 1 << 31))
     return [path]
+
+
+def maybe_marked(rng, listed):
+    return rng.choice([b"", MARK]) + listed
 
 
 def as_lines(rng, paths):
@@ -107,7 +113,7 @@ for stride in ["1", "2", "5", "64"]:
         try_own_list(expected, "-z")
         if not any(b"\n" in path for path in listed):
             shutil.copy("index", "by-lines")
-            run("refresh", "docs", "-", "-i", "by-lines", *options, input=as_lines(rng, listed))
+            run("refresh", "docs", "-", "-i", "by-lines", *options, input=maybe_marked(rng, as_lines(rng, listed)))
             assert read("by-lines") == expected, (stride, turn)
-        run("refresh", "docs", "-", "-z", "-i", "index", *options, input=b"\0".join(listed))
+        run("refresh", "docs", "-", "-z", "-i", "index", *options, input=maybe_marked(rng, b"\0".join(listed)))
         assert read("index") == expected, (stride, turn)
