@@ -219,3 +219,12 @@ test "a name that's too long for the disk is a failure, unless a line end may ha
     == rebuilt(1)
   expect refreshed(last, ["/a/{name}0".into_bytes()]) fails io.Error { reason: :invalid, .. }
 }
+
+test "on a disk that ignores case, a removal may be listed in another spelling" {
+  Fs.ignores_case = true
+  _ = take_steps([:write([:accented], 4, 0)])
+  last = three_files()
+  (removed, listed) = each(("a/b", "/a/B"), ("a", "/A"), ("é", "/e\u{301}"))
+  io.remove_tree(system.any_path("docs/{removed}"))
+  expect refreshed(last, [copy listed.bytes]).patched.file == rebuilt(1)
+}
