@@ -228,3 +228,46 @@ test "on a disk that ignores case, a removal may be listed in another spelling" 
   io.remove_tree(system.any_path("docs/{removed}"))
   expect refreshed(last, [copy listed.bytes]).patched.file == rebuilt(1)
 }
+
+// Each bit says which way to spell the names at one depth, however they're spelled now.
+fn spelled_by(bits: u8, place: [u8]) -> List<u8> {
+  var spelled = ""
+  for depth, name in place[1..].utf8_lossy().split('/').list() {
+    usual = name.lower_ascii().replace("e\u{301}", "é")
+    spelled.add("/{if ((bits >> depth) & 1) == 1 { respelled(usual) } else { usual }}")
+  }
+
+  spelled.into_bytes()
+}
+
+test "any change is found, whichever of its path's spellings is listed" (
+  first: Steps,
+  renamed: Positions,
+  removed: Positions,
+  then: Steps,
+  bits: u8,
+  positions: Positions,
+  stride: SmallStride,
+) {
+  Fs.ignores_case = true
+  _ = take_steps(first)
+  var last = rebuilt(stride)
+  damage(edit last, positions)
+  changed = respell(renamed) + remove_some(removed) + take_steps(then)
+  listed = changed.map(place => spelled_by(bits, place))
+  expect refreshed(last, listed).patched.file == rebuilt(stride)
+}
+
+// Removes some files and folders, and returns their places.
+fn remove_some(positions: [u16]) -> List<List<u8>> {
+  var changed = List<List<u8>>()
+  for position in positions {
+    entries = all_entries()
+    place = paths.without_slash(entries[Int(position) % entries.size].path)
+    if place.is_empty() { continue }
+    io.remove_tree(system.any_path("docs{place.utf8_lossy()}"), durable: false)
+    changed.push(place)
+  }
+
+  changed
+}
