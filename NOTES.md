@@ -30,6 +30,9 @@ None.
 - A list needn't name the folders above a listed path, even if they were made or removed.
 - The index spells each name as its folder lists it. If the disk finds a listed path by another
   spelling, as a Mac's does after a rename to capitals, the folder with that name is read again.
+- If neither a listed name nor one in the index is on the disk, and they differ only in capitals or in
+  the form of an accent, the index's is removed, on any disk. The exception is for other capitals,
+  where an ASCII name that's still in that folder shows that case matters.
 - Empty paths in a list are skipped. Spaces count as part of a name. An absolute path, or one with
   `..` in it, is refused with its line's number, and none of the list is applied. That goes for
   each path that an item stands for. So a file whose name is `..` and a carriage return needs `-z`

@@ -36,6 +36,13 @@ line that ends in one stands for two paths: the line as it is, and the line with
 Likewise, if a list starts with a byte-order mark (the bytes EF BB BF), with or without `-z`, its
 first item stands for two: as it is, and without the mark. Anywhere else, a mark is part of a name.
 
+A list may spell a name in any way that the disk accepts, as with other capitals on a Mac. But a disk
+can't be asked about a name that has gone. So for what was removed or renamed, the list's spelling
+may differ from the index's only in capitals and in the form of an accent, by Unicode's default rules.
+Other spellings aren't recognized then, such as Windows' short names and trailing dots, Turkish `I`
+for `ı`, invisible characters, other capitals in bytes that aren't UTF-8, or `;` for a Greek question
+mark. List the index's own spelling for those, or the folder above.
+
 A refresh keeps the last index's stride, and uses 64 if the file is missing or empty. If its header
 is damaged or cut short, the refresh reads the whole folder, and the summary's second line is
 `the header was damaged, so the stride is now 64`.
@@ -112,7 +119,7 @@ The command exits 2, names FILE and changes neither file if:
 | File in src/ | Its part |
 |-|-|
 | index, block | Read the last index, and set aside the blocks that fail their checksums |
-| refresh, spelling, scan | Work out which paths are stale, and read just those from the folder |
+| refresh, spelling, lookalikes, scan | Work out which paths are stale, and read just those from the folder |
 | patch | Opens each block that isn't wholly beneath an unchanged folder, and merges in what was read |
 | totals | Redoes each stale folder's totals from what's directly in it |
 | writer | Copies the blocks that are still right to their new offsets, and encodes the rest |

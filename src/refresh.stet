@@ -206,7 +206,7 @@ fn reread(top: io.Folder, last: Index, list: ChangeList) -> Refreshed {
     }
   }
 
-  places = exactly_spelled(top, widened(top, last, list.places))
+  places = exactly_spelled(top, last, widened(top, last, list.places))
   scan.refuse_invalid_names(top, places, list)
   damaged = last.damaged_spans()
   stale = stale_paths(places, damaged)
@@ -354,8 +354,9 @@ fn folders_above(places: [List<u8>]) -> Set<List<u8>> {
   folders
 }
 
-// Each place that the disk spells otherwise moves up to a folder that it spells the same.
-fn exactly_spelled(top: io.Folder, places: [List<u8>]) -> List<List<u8>> {
+// Each place that the disk spells otherwise moves up to a folder that it spells the same. Those
+// that the index spells otherwise are joined by its spelling.
+fn exactly_spelled(top: io.Folder, last: Index, places: [List<u8>]) -> List<List<u8>> {
   claim if succeeds { are_covered(places, result) }
 
   var spellings = Spellings.new(), exact = Set<List<u8>>()
@@ -367,5 +368,6 @@ fn exactly_spelled(top: io.Folder, places: [List<u8>]) -> List<List<u8>> {
     _ = exact.add(spellings.exact_part(top, place))
   }
 
+  exact.extend(spellings.former_places(top, last, exact))
   exact.keys()
 }

@@ -271,3 +271,34 @@ fn remove_some(positions: [u16]) -> List<List<u8>> {
 
   changed
 }
+
+test "on a disk that ignores case, a rename to capitals may be listed by its new name alone" {
+  Fs.ignores_case = true
+  last = three_files()
+  (from, to, listed) = each(("a/b", "a/B", "/a/B"), ("b", "B", "/B/a"))
+  io.rename(system.any_path("docs/{from}"), system.any_path("docs/{to}"))
+  expect refreshed(last, [copy listed.bytes]).patched.file == rebuilt(1)
+}
+
+test "where case matters, a name doesn't stand for one in other capitals" {
+  _ = take_steps([:write([:a, :accented], 4, 0)])
+  last = three_files()
+  (indexed, listed) = each(("a/b", "a/B"), ("a", "A"), ("a/é", "a/É"))
+  path = system.any_path("docs/{indexed}")
+  match each("kept", "removed", "renamed") {
+    "removed" => io.remove_tree(path)
+    "renamed" => io.rename(path, system.any_path("docs/{listed}"))
+    else => {}
+  }
+
+  expect refreshed(last, ["/{listed}".into_bytes()]).patched.removed.is_empty()
+}
+
+test "if the disk can't be asked, a name stands for its lookalikes that have gone, and no others" {
+  io.make_folders("docs/a")
+  for name in ["é", "É", "ü"] { io.save("docs/a/{name}", "") }
+  last = rebuilt(1)
+  for name in ["é", "ü"] { io.remove("docs/a/{name}") }
+  result = refreshed(last, ["/a/E\u{301}".bytes])
+  expect result.patched.removed == ["/a/é".bytes] and result.read_count == 0
+}

@@ -1,6 +1,8 @@
 // Some disks, such as a Mac's, find a file by other spellings than the one that its folder lists,
 // with other capitals or another form of an accent. The index has to have just the folder's.
 import io
+import ./index { Index }
+import ./lookalikes { Lookalike }
 import ./paths { is_at, name_of }
 import ./scan
 
@@ -8,6 +10,7 @@ import ./scan
 pub type Spellings {
   exact: Set<List<u8>> = Set(),
   case_matters: Set<List<u8>> = Set(),
+  sampled: Set<List<u8>> = Set(),
   listings: Map<List<u8>, Set<Text>> = Map(),
 }
 
@@ -41,15 +44,60 @@ pub fn Spellings.is_there(edit self, top: io.Folder, place: [u8]) -> Bool {
   stat is not none and @exact_part(top, place)[..] == place
 }
 
+// The disk can't say how a name used to be spelled. So this returns a place to read for each name
+// in the index that has gone, and that one of these may stand for. They have to be `exact_part`s.
+pub fn Spellings.former_places(
+  edit self,
+  top: io.Folder,
+  last: Index,
+  places: Set<List<u8>>,
+) -> List<List<u8>> {
+  var former = List<List<u8>>()
+  if places.has("") { return former }
+
+  for pair in lookalikes.find(last, places.filter(place => not @is_settled(place))) {
+    if @may_be_one_name(top, pair) { former.push(@exact_part(top, pair.indexed)) }
+  }
+
+  former
+}
+
+fn Spellings.may_be_one_name(edit self, top: io.Folder, pair: Lookalike) -> Bool {
+  if not scan.can_ask_about(top, pair.indexed) { return false }
+  folder = folder_of(pair.listed)
+  if scan.stat_at(top, pair.listed) is not none { return @is_misspelled(top, folder, pair.indexed) }
+  if scan.stat_at(top, pair.indexed) is not none { return false }
+
+  // Both have gone. Even where case matters, the form of an accent may not.
+  not (pair.differs_in_case() and @shows_that_case_matters(top, folder))
+}
+
+// It's false if the folder has no plain name with a letter to ask about.
+fn Spellings.shows_that_case_matters(edit self, top: io.Folder, folder: [u8]) -> Bool {
+  if not @case_matters.has(folder) and @sampled.add(folder) {
+    names = top.list_names(name_of(folder))
+    if names.first_where(name => name.is_ascii() and has_letter(name)) is some(name) {
+      _ = @is_misspelled(top, folder, concat([folder, "/", name]))
+    }
+  }
+
+  @case_matters.has(folder)
+}
+
+// Whether it's already known that the disk takes no other plain name for this place's.
+fn Spellings.is_settled(self, place: [u8]) -> Bool {
+  folder = folder_of(place)
+  name = place[folder.size + 1..]
+  name.is_ascii() and (@case_matters.has(folder) or not has_letter(name))
+}
+
 // Whether the disk finds something at this place by a name that `folder`, just above, doesn't list.
 fn Spellings.is_misspelled(edit self, top: io.Folder, folder: [u8], place: [u8]) -> Bool {
-  name = place[folder.size + 1..]
-  is_plain = name.is_ascii()
-  if is_plain and (@case_matters.has(folder) or other_case(name)[..] == name) { return false }
-  if scan.stat_at(top, place) is none { return false }
+  if @is_settled(place) or scan.stat_at(top, place) is none { return false }
 
   // Listing a large folder is slow, and on most disks this one question settles every plain name.
-  if is_plain and top.stat(name_of(concat([folder, "/", other_case(name)]))) is none {
+  name = place[folder.size + 1..]
+  if name.is_ascii() and top.stat(name_of(concat([folder, "/", other_case(name)]))) is none {
     _ = @case_matters.add(folder)
     return false
   }
@@ -57,6 +105,10 @@ fn Spellings.is_misspelled(edit self, top: io.Folder, folder: [u8], place: [u8])
   names = @listings.get_or_insert_by(folder, () => Set.of(top.list_names(name_of(folder))))
   not names.has(name_of(name))
 }
+
+fn folder_of(place: [u8]) -> [u8] { place.cut_last('/').0 }
+
+fn has_letter(name: [u8]) -> Bool { name.any(byte => byte.is_letter()) }
 
 fn other_case(name: [u8]) -> List<u8> {
   if name.any(byte => byte is 'a'..='z') { name.upper_ascii() } else { name.lower_ascii() }
