@@ -599,3 +599,12 @@ test "a name that's too long is a failure, unless the list's mark made it so" wi
     }
   })
 }
+
+test "a list of lines is refused with -z" with scenarios {
+  with_earlier_copy(() => {
+    before = saved_index()
+    refused = run_command(keep_command("- -z"), input: "a.txt\nb/c.txt\n")
+    expect refused.exit_code == 2 and refused.stdout == "" and refused.stderr.contains("-z")
+    expect saved_index() == before and read_file("out/copy") == "FOLDIDX1, earlier"
+  })
+}
