@@ -608,3 +608,21 @@ test "a list of lines is refused with -z" with scenarios {
     expect saved_index() == before and read_file("out/copy") == "FOLDIDX1, earlier"
   })
 }
+
+test "a list is refused if its form and -z disagree, and otherwise it all gets in" (
+  picks: Picks,
+  form: ListForm,
+  null: Bool,
+) with scenarios {
+  with_tool(() => {
+    expect run_command(refresh_command("-")).exit_code == 0
+    before = saved_index()
+    list = toggle_files(picks, form)
+    ran = run_command(refresh_command(if null { "- -z" } else { "-" }), input: list)
+    if list.has(if null { '\n' } else { 0 }) {
+      expect ran.exit_code == 2 and ran.stdout == "" and saved_index() == before
+    } else {
+      expect ran.exit_code == 0 and fresh_index() == saved_index()
+    }
+  })
+}
