@@ -28,8 +28,9 @@ passes a wrong FOLDER if `.` is listed.
 
 CHANGES is a file, or `-` for standard input. It has a path on each line, relative to FOLDER, for
 whatever was added, changed or removed, and both paths of a move. With `-z`, each ends with a zero
-byte. A folder stands for all that's beneath it, so `.` reads everything again. A block that fails
-its checksum is read again from the folder, even if the list is empty.
+byte, and a list that has a newline but no zero byte is refused. A folder stands for all that's
+beneath it, so `.` reads everything again. A block that fails its checksum is read again from the
+folder, even if the list is empty.
 
 Lines may have Windows line ends, and a name may really end in a carriage return. So without `-z`, a
 line that ends in one stands for two paths: the line as it is, and the line without that last byte.
@@ -178,9 +179,10 @@ it. A run starts again if another program changes the index, but a change just b
 rename is lost, with no copy.
 
 **Also proved**
-- Parsing a list gives each path that its lines stand for, with either kind of line end and with
-  or without a byte-order mark, and no other. It refuses a list just if one of those is refused.
-  Reading the list, passing it on, which paths are refused, and that `./a/` means `a`, are only tested.
+- Parsing a list gives each path that its lines stand for, with either kind of line end and with or
+  without a byte-order mark, and no other. It refuses a list just if one of those is refused, or if
+  `-z` was given and the list has a newline but no zero byte. Reading the list, passing it on, which
+  paths are refused, and that `./a/` means `a`, are only tested.
 - A sound header's stride is always read. The summary's second line says that the stride is now 64
   just when the last index wasn't empty and had no sound header. Printing it is only tested.
 - Only one file is updated, or two with `--keep`, and only after the system has said that each is

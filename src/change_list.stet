@@ -5,6 +5,14 @@ import ./paths
 
 pub data BadItem { index: Size, item: List<u8> }
 
+pub data UnexpectedLines {}
+
+pub UnexpectedLines is Shown {
+  fn text(self) -> Text {
+    "with -z, each path ends with a zero byte, but this list has a newline and no zero byte"
+  }
+}
+
 pub data ChangeList {
   places: List<List<u8>>,
   is_from_lines: Bool = true,
@@ -51,12 +59,17 @@ pub fn parse(list: [u8], separator: u8) -> ChangeList {
     }
   }
 
-  // A list is refused only for a bad path, and with the position of the item that stands for it.
+  claim (fails UnexpectedLines) == (separator == 0 and list.has('\n') and not list.has(0))
+
+  // Any other list is refused only for a bad path, and with the position of the item that stands
+  // for it.
   claim if fails BadItem(bad) {
     bad.index < items.size
       and stands_for_at(bad.index, items[bad.index], bad.item, separator)
       and paths.parse_place(bad.item) is none
   }
+
+  if separator == 0 and list.has('\n') and not list.has(0) { fail UnexpectedLines {} }
 
   var places = List<List<u8>>(), marked_count: Size = 0
   for index, item in list.split(separator).list() {
@@ -101,6 +114,9 @@ pub fn write(changed: [[u8]], separator: u8) -> List<u8> {
   claim if is_expected {
     every item in result.parts(separator) { item == "./".bytes or is_accepted(item, separator) }
   }
+
+  // The last item has its separator too, so a newline in a name can't make it look like lines.
+  claim if is_expected { result.is_empty() or result.has(separator) }
 
   claim if is_expected {
     every path in changed {
@@ -175,7 +191,7 @@ fn can_carry(path: [u8], separator: u8) -> Bool {
 
   if path.has(separator) { return false }
   item = concat([".", path])
-  _ = parse(item, separator) catch _ { return false }
+  _ = places_for(0, item, separator) catch _ { return false }
   paths.parse_place(item) is some(place) and place[..] == paths.without_slash(path)
 }
 
@@ -201,6 +217,11 @@ test "items end at the separator, or at the end" {
   expect parse("./", each(0, '\n')).places == ["".bytes]
   expect parse("a\n\n../b\n", '\n') fails BadItem { index: 2, .. }
   expect parse("a\0b\0", '\n') fails BadItem { index: 0, .. }
+}
+
+test "a newline in a name needs a zero byte somewhere in the list" {
+  expect parse(each("a\nb", "a\r\n", "\n", "../a\n"), 0) fails UnexpectedLines {}
+  expect parse(each("a\nb\0", "\0a\nb"), 0).places == ["/a\nb".bytes]
 }
 
 test "a line that ends in a carriage return stands for two paths" {

@@ -62,7 +62,7 @@ fn separator_for(null: Bool) -> u8 {
 fn read_changes(file: Path?, separator: u8) -> ChangeList {
   var reader = io.reader_or_stdin(file)
   list = reader.read_all()
-  change_list.parse(list, separator) catch bad {
+  change_list.parse(list, separator) catch change_list.BadItem(bad) {
     fail BadPath { source: "change {bad.index + 1}", given: bad.item }
   }
 }

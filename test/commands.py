@@ -93,6 +93,7 @@ make_file("marked/e", 1)
 make_file("marked/f", 2)
 assert "added ./f bytes=2" in refresh_marked(f"e\n{MARK}f\n", code=1)
 assert "change 1" in refresh_marked(f"{MARK}../e\nf\n", "--no-check", code=2)
+assert "-z" in refresh_marked("e\nf\n", "--no-check", "-z", code=2)
 make_file("marked/two\nlines", 1)
 assert refresh_marked(f"{MARK}e\0two\nlines\0f", "-z") == summary(3) + CHECKED
 make_file("marked/" + "n" * 255, 4)

@@ -69,6 +69,12 @@ def as_lines(rng, paths):
     return rng.choice([lines, lines[:-1]])
 
 
+def as_zero_ended(paths):
+    """The last needs no zero byte, unless the list would then look like lines."""
+    joined = b"\0".join(paths)
+    return joined + b"\0" if b"\n" in joined and b"\0" not in joined else joined
+
+
 def damage(rng):
     index = bytearray(read("index"))
     if rng.randrange(8) == 0:
@@ -115,5 +121,5 @@ for stride in ["1", "2", "5", "64"]:
             shutil.copy("index", "by-lines")
             run("refresh", "docs", "-", "-i", "by-lines", *options, input=maybe_marked(rng, as_lines(rng, listed)))
             assert read("by-lines") == expected, (stride, turn)
-        run("refresh", "docs", "-", "-z", "-i", "index", *options, input=maybe_marked(rng, b"\0".join(listed)))
+        run("refresh", "docs", "-", "-z", "-i", "index", *options, input=maybe_marked(rng, as_zero_ended(listed)))
         assert read("index") == expected, (stride, turn)
