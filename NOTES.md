@@ -64,7 +64,8 @@ None.
   killed in between, or can't print, doesn't report it.
 - On a disk that ignores modes, such as FAT, a new index has the mount's mode.
 - A `chmod` that comes while a command is replacing the index is undone.
-- The old builder's sandbox refuses a folder in /dev/shm, so only `refresh --no-check` works there.
+- The message that the old builder may not read FOLDER is for one that I can list and it can't open.
+  If it's only denied a folder beneath that, the message is `Permission denied`, even for root.
 - The check also fails if the folder changes while it runs.
 - Files that add up to 2^63 bytes or more are refused, by the old builder too.
 - If a removed folder's own entry was in a damaged block, it has no line, so what the sound blocks

@@ -26,6 +26,11 @@ The index doesn't record its folder. With `--no-check`, nothing notices a wrong 
 that's listed under just one of its names, or damage that keeps a block's checksum. Even the check
 passes a wrong FOLDER if `.` is listed.
 
+The old builder runs in a sandbox, which may not read your home folder as a whole, a folder above it,
+or some of the system's, such as those in /dev/shm. For such a FOLDER, `rebuild` and a checked
+`refresh` say so and exit 2, and only `refresh --no-check` can index it. A folder inside your home
+folder is fine. The sandbox also lacks root's right to read a folder whatever its permissions are.
+
 CHANGES is a file, or `-` for standard input. It has a path on each line, relative to FOLDER, for
 whatever was added, changed or removed, and both paths of a move. With `-z`, each ends with a zero
 byte, and a list that has a newline but no zero byte is refused. A folder stands for all that's

@@ -2,6 +2,8 @@
 // files: legacy
 // cc: -Ilegacy legacy/common.c legacy/build.c legacy/walk.c legacy/lookup.c
 #include "stet.h"
+#include <dirent.h>
+#include <errno.h>
 #include <stdlib.h>
 #include <string.h>
 #include "folder_index.h"
@@ -20,16 +22,27 @@ static StetOutcome finish_build(int status, fi_buffer built, fi_error *error, St
   return outcome;
 }
 
+static char *c_string(Bytes name) {
+  char *path = stet_allocate(name.size + 1);
+  memcpy(path, name.data, name.size);
+  path[name.size] = 0;
+  return path;
+}
+
 static StetOutcome old_indexer_build(Text access, Bytes folder, int64_t stride, StetOutcome ok(Bytes result)) {
   (void)access;
-  char *path = stet_allocate(folder.size + 1);
-  memcpy(path, folder.data, folder.size);
-  path[folder.size] = 0;
-
   fi_buffer built = {0};
   fi_error error;
-  int status = fi_build(path, (uint32_t)stride, &built, &error);
+  int status = fi_build(c_string(folder), (uint32_t)stride, &built, &error);
   return finish_build(status, built, &error, ok);
+}
+
+static bool old_indexer_is_denied(Text access, Bytes folder) {
+  (void)access;
+  DIR *opened = opendir(c_string(folder));
+  if (!opened) return errno == EACCES;
+  closedir(opened);
+  return false;
 }
 
 static StetOutcome old_indexer_build_from(EntryList entries, int64_t stride, StetOutcome ok(Bytes result)) {

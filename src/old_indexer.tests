@@ -1,5 +1,9 @@
 import codec
+import file_details
+import system { FakeDisk }
 import ./samples { file, folder }
+
+with Fs, Disk, FileInfo, FileControl = FakeDisk.new()
 
 // These bytes were worked out from FORMAT.md, without the C code.
 test "the builder writes the documented format" {
@@ -64,4 +68,17 @@ test "no answer depends on what was asked before" (
   asked = picked + picked.sorted()
   answers = OldIndexer.look_up(OldIndexer.build_from(tree, stride), asked)
   expect answers == asked.map(path => tree.first_where(entry => entry.path == path)?.details)
+}
+
+test "the sandbox is blamed only if it refuses a folder that the user can read" {
+  (is_denied, can_read) = (each(true, false), each(true, false))
+  io.make_folders("docs")
+  if not can_read { file_details.chmod("docs", each(0, 0o100)) }
+  OldIndexer.build.answer_next(glue.LibraryError { message: "its own words" })
+  OldIndexer.is_denied.answer_next(is_denied)
+  if is_denied and can_read {
+    expect rebuild("docs", 64) fails KeptOut { folder: "docs" }
+  } else {
+    expect rebuild("docs", 64) fails glue.LibraryError { message: "its own words" }
+  }
 }
