@@ -1,6 +1,7 @@
 // These tests run the real main on a simulated machine. The old builder can't see that machine's
 // disk, so test/commands.py tries it, and the check that needs it, on a real one.
 import file_details
+import grants
 import io
 import sim
 import tasks
@@ -624,5 +625,43 @@ test "a list is refused if its form and -z disagree, and otherwise it all gets i
     } else {
       expect ran.exit_code == 0 and fresh_index() == saved_index()
     }
+  })
+}
+
+// A call panics if its process dies. The builder survives if it's been given an index to return.
+shared type DyingIndexer { built: List<u8>? = none }
+
+DyingIndexer is OldIndexer {
+  fn build(self, _access: grants.Readable, _folder: [u8], _stride: Stride) -> List<u8> {
+    @built else panic("killed")
+  }
+
+  fn is_denied(self, _access: grants.Readable, _folder: [u8]) -> Bool { panic("killed") }
+
+  fn build_from(self, _entries: [entries.Entry], _stride: Stride) -> List<u8> { panic("killed") }
+
+  fn look_up(self, _index: [u8], _paths: [List<u8>]) -> List<Details?> { panic("killed") }
+}
+
+fn all_files() -> Map<Text, List<u8>> { main_host().edit_disk((edit disk) => copy disk.files) }
+
+test "whichever call of the old code dies, the command fails and every file is as it was"
+    with scenarios, OldIndexer = DyingIndexer {} {
+  sim.allow_panics(1)
+  with_earlier_copy(() => {
+    command = each("rebuild docs", "refresh docs both", "lookup a.txt")
+    keep = if command.starts_with("re") {
+      each("", " --keep out/copy", " --keep out/new")
+    } else {
+      ""
+    }
+
+    write_file("both", "a.txt\nb/c.txt\n")
+    if command.starts_with("refresh") and each(false, true) { OldIndexer.built = fresh_index() }
+    if command.starts_with("re") and each(false, true) { remove_file("index") }
+    before = all_files()
+    failed = run_command("{command} -i index{keep}")
+    expect failed.exit_code == 2 and failed.stdout == "" and failed.stderr != ""
+    expect all_files() == before
   })
 }

@@ -64,3 +64,6 @@ for number in range(20_000):
     make_file(f"docs/{number}", 0)
 
 expect_death("rebuild", "docs", "-i", "index", "--keep", "copy")
+expect_death("rebuild", "docs", "-i", "index")
+expect_death("refresh", "docs", "-", "-i", "index", "--keep", "copy")
+expect_death("refresh", "docs", "-", "-i", "index")
