@@ -22,6 +22,7 @@ None.
 11. Every line of its report is a real difference, and none comes from a damaged block.
 12. When a command says that it kept a copy, FILE has the very bytes of the index that it replaced.
 13. With `--keep`, my last index is never replaced unless its copy has been saved.
+14. If the old builder dies, nothing is saved, and I'm told.
 
 ## Other rules
 - Hidden files are indexed. A file with several hard links counts under each name, so a change to it
@@ -66,6 +67,8 @@ None.
 - A `chmod` that comes while a command is replacing the index is undone.
 - The message that the old builder may not read FOLDER is for one that I can list and it can't open.
   If it's only denied a folder beneath that, the message is `Permission denied`, even for root.
+- If the old code's process is killed while it has no work, a new one takes its place, and the run
+  goes on. A run that panics or runs out of memory by itself also exits 2, and removes its hidden files.
 - The check also fails if the folder changes while it runs.
 - Files that add up to 2^63 bytes or more are refused, by the old builder too.
 - If a removed folder's own entry was in a damaged block, it has no line, so what the sound blocks

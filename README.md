@@ -65,6 +65,12 @@ list seems incomplete, it goes on with a line like those below for each thing th
 If the summary can't be printed, the code is 101, or 141 for a closed pipe, but the index has been
 saved.
 
+If the process for the old builder and the old lookups dies while it's working, as when the system
+runs out of memory, the command says so and exits 2. The index and any copy are as they were, with no
+hidden files beside them. But if the small process that starts it has been killed too, before it's
+needed, Stet's runtime says `the process that starts src/old_indexer has ended` and exits 101 at once.
+Nothing is saved then either, and the next save removes the hidden files.
+
 For ten new files among a million, with the folder in the system's cache, `refresh --no-check` took
 0.05 s, or 0.25 s if all were in one folder. The old builder took 2 s, and so does the check. Listing
 most of the files is slower than a rebuild. If a listed name isn't ASCII, or the disk ignores case,
@@ -209,6 +215,7 @@ That they're asked about all of those paths isn't proved. Entries of other block
   once keep each other's changes, even if one names the index by a link.
 - Nothing in the folder changes, even if `--index` is a link or goes through one. If such a link is
   turned to the folder during a refresh, the index may be saved there, but it replaces no document.
+- If the old builder or the old lookups die, the command exits 2, saves nothing and leaves no file.
 - No link inside the folder is followed.
 - A new index or copy is private at each step of its save, and a file that was there keeps its mode.
 - The C builder writes what FORMAT.md says, and its lookups find every entry and notice damage.

@@ -172,6 +172,17 @@ fn try_to_replace<E>(
   Replaced { summary, kept_copy: next_copy is not none }
 }
 
+// Removes any hidden file that a stopped run left for this one, by taking its turn and giving that
+// up. If the turn is taken, the file is another run's by now.
+pub fn remove_draft(file: Path, folder: Path) {
+  claim before draft.begin(path) { last io.is_within(path, folder) returned false }
+  claim never uses files except [files.read, draft.begin, Disk.unlink]
+
+  // Where no draft can be made, none was left.
+  turn = draft.begin(outside_target(file, folder)) catch _ { return }
+  _ = take turn
+}
+
 fn copy_failure(keep: Path, reason: Str) -> CopyFailure {
   CopyFailure { file: keep.display(), reason }
 }

@@ -1,7 +1,9 @@
 // The command line. README.md describes each command.
 import cli
 import io
+import runtime
 import system
+import tasks
 import ./change_list { ChangeList }
 import ./changes
 import ./differences
@@ -240,9 +242,36 @@ fn report_mismatch(mismatch: verify.Mismatch) -> u8 {
   exit_code
 }
 
+// A stop closes the run's files before its drafts can remove themselves.
+fn remove_drafts(options: Options) {
+  (folder, keep) = match options.command {
+    :refresh(folder, _, settings) => (folder.path(), settings.keep?.path())
+    :rebuild(folder, settings) => (folder.path(), settings.keep?.path())
+    :changes(_, _, _) | :lookup(_) => return
+  }
+
+  index_file.remove_draft(options.index.path(), folder)
+  if keep is some(copy_path) { index_file.remove_draft(copy_path, folder) }
+}
+
+fn report_stop(options: Options, stop: tasks.StopReport) -> u8 {
+  // A call of the old code panics there, and only if its process has ended.
+  has_died = runtime.last_stop() is some(details) and details.file.starts_with("std/foreign")
+  remove_drafts(options)
+  if not has_died { return report(2, "{stop}") }
+  report(2, "the process for the old builder and the old lookups died, so nothing was saved")
+}
+
 fn main() -> u8 {
   options = cli.read<Options>("refresher") catch e { return cli.report(e) }
-  run(options) catch e {
-    if e is verify.Mismatch(mismatch) { report_mismatch(mismatch) } else { report(2, "{e}") }
+
+  // If the old code's process dies, its call panics. That can't be caught closer to the call, since
+  // `io.update` runs no isolated task.
+  tasks.isolated(() => run(options)) catch e {
+    match e {
+      verify.Mismatch(mismatch) => report_mismatch(mismatch)
+      tasks.StopReport(stop) => report_stop(options, stop)
+      else => report(2, "{e}")
+    }
   }
 }

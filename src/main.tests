@@ -643,7 +643,12 @@ DyingIndexer is OldIndexer {
   fn look_up(self, _index: [u8], _paths: [List<u8>]) -> List<Details?> { panic("killed") }
 }
 
-fn all_files() -> Map<Text, List<u8>> { main_host().edit_disk((edit disk) => copy disk.files) }
+// The simulated disk may hold on to a removed file, under a key that starts with a zero byte.
+fn all_files() -> Map<Text, List<u8>> {
+  var files = main_host().edit_disk((edit disk) => copy disk.files)
+  files.retain((path, _) => not path.starts_with("\0"))
+  files
+}
 
 test "whichever call of the old code dies, the command fails and every file is as it was"
     with scenarios, OldIndexer = DyingIndexer {} {

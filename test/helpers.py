@@ -1,13 +1,19 @@
 """What the scripts share. Each runs in an empty folder, with the built program in $PROGRAM."""
 import os
+import re
 import subprocess
+
+# A development build, which `stet test` makes, adds this when a command takes over 100 ms.
+SLOW_TASK_NOTE = re.compile(
+    rb"^(A task has held its core for .*\n(  .*\n|in a task whose parent is at\n)*|It kept that core for .*\n)", re.M
+)
 
 
 def outputs(*arguments, input=b"", code=0):
     """Runs the program, checks its exit code, and returns its standard output and error."""
     done = subprocess.run([os.environ["PROGRAM"], *arguments], input=input, capture_output=True)
     assert done.returncode == code, done
-    return done.stdout, done.stderr
+    return done.stdout, SLOW_TASK_NOTE.sub(b"", done.stderr)
 
 
 def run(*arguments, input=b"", code=0):

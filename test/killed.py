@@ -10,45 +10,50 @@ import time
 from helpers import make_file, read
 
 
-def children(pid):
-    found = []
-    for path in glob.glob("/proc/[0-9]*/stat"):
-        try:
-            if read(path).rpartition(b")")[2].split()[1] == b"%d" % pid:
-                found.append(int(path.split("/")[2]))
-        except (OSError, IndexError):
-            pass  # It has just ended.
-    return found
+def statuses(pattern):
+    """Gives the id, the state and the parent's id of each matching process or thread."""
+    for path in glob.glob(f"/proc/{pattern}/stat"):
+        with contextlib.suppress(OSError, ValueError):  # It has just ended.
+            state, parent = read(path).rpartition(b")")[2].split()[:2]
+            yield int(path.split("/")[-2]), state, int(parent)
+
+
+def children(parent):
+    return [pid for pid, _, its_parent in statuses("[0-9]*") if its_parent == parent]
+
+
+def is_working(pid):
+    return any(state in b"RD" for _, state, _ in statuses(f"{pid}/task/*"))
 
 
 def files():
     return {name: read(name) for name in os.listdir() if os.path.isfile(name)}
 
 
-def run_and_kill(arguments, has_started):
-    """The old code is paused first, so that the run is left waiting for it."""
+def run_and_kill(arguments):
     command = [os.environ["PROGRAM"], *arguments]
     pipe = subprocess.PIPE
     with subprocess.Popen(command, stdin=subprocess.DEVNULL, stdout=pipe, stderr=pipe) as program:
-        while program.poll() is None and not has_started():
+        while program.poll() is None and not glob.glob(".index.*"):
             pass
-        old_code = [pid for launcher in children(program.pid) for pid in children(launcher)]
-        for sent, pause in [(signal.SIGSTOP, 1), (signal.SIGKILL, 0)]:
-            for pid in old_code:
+        for pid in [pid for launcher in children(program.pid) for pid in children(launcher)]:
+            while program.poll() is None and not is_working(pid):
+                pass
+            time.sleep(0.01)  # A call that hasn't begun goes to a new process.
+            if is_working(pid):
                 with contextlib.suppress(ProcessLookupError):
-                    os.kill(pid, sent)
-            time.sleep(pause)
+                    os.kill(pid, signal.SIGKILL)
         printed, message = program.communicate()
     return program.returncode, printed, message.decode()
 
 
 def expect_death(*arguments):
-    for _ in range(20):
+    for _ in range(50):
         for name in ["index", "copy"]:
             with open(name, "wb") as file:
                 file.write(f"FOLDIDX1, the last {name}".encode())
         before = files()
-        code, printed, message = run_and_kill(arguments, lambda: glob.glob(".index.*"))
+        code, printed, message = run_and_kill(arguments)
         if code != 0:  # Otherwise the kill missed the call, and the old code did all of its work.
             break
     assert (code, printed) == (2, b"") and "the old builder" in message and "died" in message, (code, message)
@@ -60,7 +65,7 @@ if not os.path.exists("/proc/self/stat"):
         file.write("it finds processes in /proc")
     raise SystemExit
 
-for number in range(20_000):
+for number in range(50_000):
     make_file(f"docs/{number}", 0)
 
 expect_death("rebuild", "docs", "-i", "index", "--keep", "copy")
