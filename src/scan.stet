@@ -14,7 +14,7 @@ import ./tree
 pub fn stat_at(top: io.Folder, place: [u8]) -> io.Stat? {
   claim if succeeds {
     (last io.Folder.stat returned seen and seen == result)
-      or (may_be_lengthened(place)
+      or ((place.ends_with("\r") or place.starts_with("/\u{feff}"))
         and result is none
         and io.Folder.stat failed io.Error { reason: :invalid, .. })
   }
