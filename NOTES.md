@@ -1,7 +1,9 @@
 # Notes
 
 ## Open questions about the spec
-None.
+- **Does rule 14 cover a kill while the old code has no work,** as when a refresh is still reading its
+  list? I took it not to. Stet starts a new process, which does the whole build or check, and the run
+  goes on.
 
 ## Rules that must always hold
 1. If I list everything that changed, I get the very bytes that the old builder would write, with
@@ -67,8 +69,7 @@ None.
 - A `chmod` that comes while a command is replacing the index is undone.
 - The message that the old builder may not read FOLDER is for one that I can list and it can't open.
   If it's only denied a folder beneath that, the message is `Permission denied`, even for root.
-- If the old code's process is killed while it has no work, a new one takes its place, and the run
-  goes on. A run that panics or runs out of memory by itself also exits 2, and removes its hidden files.
+- A run that panics or runs out of memory by itself also exits 2, and removes its hidden files.
 - The check also fails if the folder changes while it runs.
 - Files that add up to 2^63 bytes or more are refused, by the old builder too.
 - If a removed folder's own entry was in a damaged block, it has no line, so what the sound blocks

@@ -69,13 +69,14 @@ If the process for the old builder and the old lookups dies while it's working, 
 runs out of memory, the command says so and exits 2. The index and any copy are as they were, with no
 hidden files beside them. But if the small process that starts it has been killed too, before it's
 needed, Stet's runtime says `the process that starts src/old_indexer has ended` and exits 101 at once.
-Nothing is saved then either, and the next save removes the hidden files.
+Nothing is saved then either, and the next run that saves the same files removes the hidden ones.
 
 For ten new files among a million, with the folder in the system's cache, `refresh --no-check` took
 0.05 s, or 0.25 s if all were in one folder. The old builder took 2 s, and so does the check. Listing
 most of the files is slower than a rebuild. If a listed name isn't ASCII, or the disk ignores case,
 the names in its folder are read too, which takes about 1 s for each million. A long list takes two
-or three times as long with Windows line ends, since each line is then two paths.
+or three times as long with Windows line ends, since each line is then two paths. So does a long list
+of removals that are spelled otherwise than in the index.
 
 ## Seeing what changed
 `changes` prints a line for each difference, in the index's order, and then counts:
@@ -216,6 +217,7 @@ That they're asked about all of those paths isn't proved. Entries of other block
 - Nothing in the folder changes, even if `--index` is a link or goes through one. If such a link is
   turned to the folder during a refresh, the index may be saved there, but it replaces no document.
 - If the old builder or the old lookups die, the command exits 2, saves nothing and leaves no file.
+- A folder that the sandbox refuses gets its own message, and one that you can't read doesn't.
 - No link inside the folder is followed.
 - A new index or copy is private at each step of its save, and a file that was there keeps its mode.
 - The C builder writes what FORMAT.md says, and its lookups find every entry and notice damage.
