@@ -1,10 +1,5 @@
 # Notes
 
-## Open questions about the spec
-- **Does rule 14 cover a kill while the old code has no work,** as when a refresh is still reading its
-  list? I took it not to. Stet starts a new process, which does the whole build or check, and the run
-  goes on.
-
 ## Rules that must always hold
 1. If I list everything that changed, I get the very bytes that the old builder would write, with
    either kind of line end and with or without a byte-order mark, even if a name ends in a carriage
@@ -24,7 +19,7 @@
 11. Every line of its report is a real difference, and none comes from a damaged block.
 12. When a command says that it kept a copy, FILE has the very bytes of the index that it replaced.
 13. With `--keep`, my last index is never replaced unless its copy has been saved.
-14. If the old builder dies, nothing is saved, and I'm told.
+14. If the old builder dies while it's working, nothing is saved, and I'm told.
 
 ## Other rules
 - Hidden files are indexed. A file with several hard links counts under each name, so a change to it
