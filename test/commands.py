@@ -2,7 +2,7 @@
 """Tries each command of the built program on a real folder."""
 import os
 
-from helpers import make_file, outputs, read, rebuilt, run
+from helpers import make_file, outputs, read, rebuilt, run, write
 
 make_file("docs/a/b", 300, modified=-1)
 make_file("docs/c", 1, modified=5)
@@ -126,8 +126,7 @@ for last, second_line, stride in [
     (sound[:36], "", "8"),
     (b"", "", "64"),
 ]:
-    with open("strided", "wb") as file:
-        file.write(last)
+    write("strided", last)
     assert run("refresh", "small", "-", "-i", "strided") == (
         f"no usable index, so the whole folder was read\n{second_line}"
         "blocks: 0 reused (0 moved), 1 written, 0 found damaged\n"

@@ -33,6 +33,16 @@ def read(path):
         return file.read()
 
 
+def write(path, contents):
+    with open(path, "wb") as file:
+        file.write(contents)
+
+
+def saving_commands(folder):
+    """Each command that saves an index, without its --index. A refresh reads its list from the input."""
+    return [["rebuild", folder], ["refresh", folder, "-"], ["refresh", folder, "-", "--no-check"]]
+
+
 def rebuilt(folder, *options):
     """Returns the old builder's index of the folder."""
     run("rebuild", folder, "-i", "rebuilt", *options)

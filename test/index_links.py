@@ -2,7 +2,7 @@
 """Gives --index a link, or a path through one, and checks that nothing in the folder changes."""
 import os
 
-from helpers import make_file, read, rebuilt, run, state
+from helpers import make_file, read, rebuilt, run, saving_commands, state
 
 make_file("docs/a/empty", 0)  # An empty file would pass for an index.
 make_file("docs/b", 3)
@@ -26,11 +26,7 @@ os.link("docs/a/empty", "hard")
 for path in state("docs"):
     os.utime(path, (5, 5), follow_symlinks=False)
 before = state("docs")
-commands = [
-    command
-    for folder in ["docs", "to-top"]
-    for command in [["rebuild", folder], ["refresh", folder, "-"], ["refresh", folder, "-", "--no-check"]]
-]
+commands = saving_commands("docs") + saving_commands("to-top")
 
 for index in [
     "to-file", "to-new", "to-new-absolute", "to-link", "out/back", "to-new-through-link",

@@ -2,17 +2,13 @@
 """Tries --keep on a real disk, where the old builder and the check can run."""
 import os
 
-from helpers import make_file, outputs, read, rebuilt, run, state
+from helpers import make_file, outputs, read, rebuilt, run, saving_commands, state, write
 
 KEPT = "kept a copy of the last index\n"
 REBUILD = ["rebuild", "docs", "--index", "docs.idx"]
 REFRESH = ["refresh", "docs", "-", "--index", "docs.idx"]
-COMMANDS = [REBUILD, REFRESH, REFRESH + ["--no-check", "-z"]]
-
-
-def write(path, contents):
-    with open(path, "wb") as file:
-        file.write(contents)
+COMMANDS = [command + ["--index", "docs.idx"] for command in saving_commands("docs")]
+COMMANDS.append(REFRESH + ["--no-check", "-z"])
 
 
 def files():

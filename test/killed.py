@@ -7,7 +7,7 @@ import signal
 import subprocess
 import time
 
-from helpers import make_file, read
+from helpers import make_file, read, write
 
 
 def statuses(pattern):
@@ -50,8 +50,7 @@ def run_and_kill(arguments):
 def expect_death(*arguments):
     for _ in range(50):
         for name in ["index", "copy"]:
-            with open(name, "wb") as file:
-                file.write(f"FOLDIDX1, the last {name}".encode())
+            write(name, f"FOLDIDX1, the last {name}".encode())
         before = files()
         code, printed, message = run_and_kill(arguments)
         if code != 0:  # Otherwise the kill missed the call, and the old code did all of its work.

@@ -4,7 +4,7 @@ import itertools
 import os
 import stat
 
-from helpers import make_file, read, rebuilt, run
+from helpers import make_file, read, rebuilt, run, saving_commands
 
 
 def mode_of(path):
@@ -18,7 +18,7 @@ run("rebuild", "docs", "-i", "index")
 assert mode_of("index") == 0o600, oct(mode_of("index"))
 
 os.symlink("index", "link")
-commands = [["rebuild", "docs"], ["refresh", "docs", "-"], ["refresh", "docs", "-", "--no-check"]]
+commands = saving_commands("docs")
 for case in itertools.product(commands, ["index", "link"], [0, 0o002, 0o022, 0o070, 0o077]):
     command, index, umask = case
     os.umask(umask)

@@ -4,7 +4,7 @@ import os
 import random
 import shutil
 
-from helpers import make_file, outputs, read, rebuilt, run
+from helpers import make_file, outputs, read, rebuilt, run, write
 
 # Some sort just beside "a/", some aren't UTF-8, and one is how Stet itself spells such a byte.
 NAMES = [b"a", b"a.b", b"a0", b"a\x01", b"-b ", b"new\nline", b"\xff", b"\xc3\xa9", "\U0010feff".encode(), b"n" * 255]
@@ -83,8 +83,7 @@ def damage(rng):
     else:
         for _ in range(rng.randrange(1, 4)):
             index[rng.randrange(36, len(index))] ^= rng.randrange(1, 256)
-    with open("index", "wb") as file:
-        file.write(index)
+    write("index", index)
 
 
 def try_own_list(expected, *options):
