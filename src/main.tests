@@ -1,5 +1,5 @@
 // These tests run the real main on a simulated machine. The old builder can't see that machine's
-// disk, so test/commands.py tries it, and the check that needs it, on a real one.
+// disk, so the scripts in test/ try it, and the check that needs it, on a real one.
 import file_details
 import grants
 import io

@@ -1,4 +1,5 @@
 """What the scripts share. Each runs in an empty folder, with the built program in $PROGRAM."""
+import contextlib
 import os
 import re
 import subprocess
@@ -7,6 +8,29 @@ import subprocess
 SLOW_TASK_NOTE = re.compile(
     rb"^(A task has held its core for .*\n(  .*\n|in a task whose parent is at\n)*|It kept that core for .*\n)", re.M
 )
+
+# The lines that may come before and after a refresh's `summary`.
+STARTED_OVER = "no usable index, so the whole folder was read\n"
+CHECKED = "checked against a full rebuild and the old lookups\n"
+
+
+def summary(*, read, removed=0, redone=1, reused=0, moved=0, written=1):
+    """A refresh's counts. The defaults are for an index of one block and one folder."""
+    return (
+        f"blocks: {reused} reused ({moved} moved), {written} written, 0 found damaged\n"
+        f"entries: {read} read, {removed} removed, {redone} with totals redone\n"
+    )
+
+
+@contextlib.contextmanager
+def case(title):
+    """Runs a block in an empty folder of its own, so that it can't lean on another's files."""
+    os.mkdir(title)
+    os.chdir(title)
+    try:
+        yield
+    finally:
+        os.chdir("..")
 
 
 def outputs(*arguments, input=b"", code=0):
@@ -26,6 +50,17 @@ def make_file(path, size, modified=1_700_000_000):
     with open(path, "wb") as file:
         file.truncate(size)
     os.utime(path, (modified, modified))
+
+
+def make_mixed_folder():
+    """Makes docs, with two files to index, and two links and a pipe to leave out."""
+    make_file("docs/a/b", 300, modified=-1)
+    make_file("docs/c", 1, modified=5)
+    make_file("outside/secret", 7)
+    os.symlink("../outside", "docs/link")
+    os.symlink("c", "docs/shortcut")
+    os.mkfifo("docs/pipe")
+    os.symlink("docs", "linked-docs")
 
 
 def read(path):

@@ -2,7 +2,7 @@
 """Tries --keep on a real disk, where the old builder and the check can run."""
 import os
 
-from helpers import make_file, outputs, read, rebuilt, run, saving_commands, state, write
+from helpers import CHECKED, make_file, outputs, read, rebuilt, run, saving_commands, state, summary, write
 
 KEPT = "kept a copy of the last index\n"
 REBUILD = ["rebuild", "docs", "--index", "docs.idx"]
@@ -28,11 +28,7 @@ assert run(*REBUILD, "--keep", "last.idx") == "the old builder wrote 79 bytes\n"
 assert not os.path.exists("last.idx")
 
 make_file("docs/letters/bo.txt", 8)
-assert run(*REFRESH, "--keep", "last.idx", input=b"letters/bo.txt\n") == (
-    "blocks: 0 reused (0 moved), 1 written, 0 found damaged\n"
-    "entries: 1 read, 0 removed, 2 with totals redone\n"
-    "checked against a full rebuild and the old lookups\n" + KEPT
-)
+assert run(*REFRESH, "--keep", "last.idx", input=b"letters/bo.txt\n") == summary(read=1, redone=2) + CHECKED + KEPT
 
 make_file("docs/late.txt", 4)
 fails(REFRESH, "last.idx", naming="late.txt", code=1)
