@@ -601,6 +601,30 @@ test "a name that's too long is a failure, unless the list's mark made it so" wi
   })
 }
 
+test "a line end doesn't excuse a long folder above a listed path, unless it has a mark"
+    with scenarios {
+  with_tool(() => {
+    index_and_edit()
+    name = "n".repeat(255) + "\r"
+    failed = run_command(refresh_command("-"), input: "{name}/f\n")
+    expect failed.exit_code == 2 and failed.stderr.contains("invalid")
+    expect run_command(refresh_command("-"), input: "a.txt\n\u{feff}{name}/f\n").exit_code == 0
+  })
+}
+
+test "each refusal of a copy names it, and says why" with scenarios {
+  with_earlier_copy(() => {
+    (keep, reason) = each(
+      ("index", "it's the index itself"),
+      ("docs/copy", "it's inside the folder that the index describes"),
+      ("letter", "it isn't an index. If it's a damaged one, remove it first"),
+      ("missing/copy", `"missing/copy": no such file or folder`),
+    )
+    expect run_command("{refresh_command("first")} --keep {keep}")
+      == refusal("can't keep a copy in {keep}: {reason}")
+  })
+}
+
 test "a list of lines is refused with -z" with scenarios {
   with_earlier_copy(() => {
     before = saved_index()

@@ -88,3 +88,8 @@ def state(top):
     """A folder's time shows even a file that was made there and removed again."""
     paths = [top] + [f"{at}/{name}" for at, folders, files in os.walk(top) for name in folders + files]
     return {path: (stat.st_ino, stat.st_size, stat.st_mtime_ns) for path in paths for stat in [os.lstat(path)]}
+
+
+def file_states():
+    """The `state` of all but the folders outside docs, whose times a draft changes."""
+    return {path: seen for path, seen in state(".").items() if not os.path.isdir(path)} | state("docs")

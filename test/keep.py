@@ -2,7 +2,7 @@
 """Tries --keep on a real disk, where the old builder and the check can run."""
 import os
 
-from helpers import CHECKED, make_file, outputs, read, rebuilt, run, saving_commands, state, summary, write
+from helpers import CHECKED, file_states, make_file, outputs, read, rebuilt, run, saving_commands, state, summary, write
 
 KEPT = "kept a copy of the last index\n"
 REBUILD = ["rebuild", "docs", "--index", "docs.idx"]
@@ -11,16 +11,11 @@ COMMANDS = [command + ["--index", "docs.idx"] for command in saving_commands("do
 COMMANDS.append(REFRESH + ["--no-check", "-z"])
 
 
-def files():
-    """All but the folders outside docs, whose times a draft changes."""
-    return {path: seen for path, seen in state(".").items() if not os.path.isdir(path)} | state("docs")
-
-
 def fails(command, keep, naming=None, input=b"", code=2):
-    before = files()
+    before = file_states()
     printed, message = outputs(*command, "--keep", keep, input=input, code=code)
     assert printed == b"" and (naming or keep) in message.decode(), (command, keep, message)
-    assert files() == before, (command, keep)
+    assert file_states() == before, (command, keep)
 
 
 make_file("docs/letters/ann.txt", 6)
