@@ -1,6 +1,7 @@
 // Reads and writes the list of changed paths.
 must not panic
 
+import ./long_names { Excuses }
 import ./paths
 
 pub data BadItem { index: Size, item: List<u8> }
@@ -13,22 +14,7 @@ pub UnexpectedLines is Shown {
   }
 }
 
-pub data ChangeList {
-  places: List<List<u8>>,
-  is_from_lines: Bool = true,
-  marked_count: Size = 0,  // this many of the first places start with the list's byte-order mark
-} where marked_count <= places.size
-
-// Whether the name at this place may have a line end or the list's mark stuck to it.
-pub fn ChangeList.may_have_lengthened(self, place: [u8]) -> Bool {
-  (@is_from_lines and place.ends_with("\r"))
-    or (any_starts_at(@places[..@marked_count], place)
-      and not any_starts_at(@places[@marked_count..], place))
-}
-
-fn any_starts_at(places: [List<u8>], highest: [u8]) -> Bool {
-  places.any(place => paths.highest_part(place) == highest)
-}
+pub data ChangeList { places: List<List<u8>>, excuses: Excuses }
 
 // Returns the place of each listed path, and skips empty ones. A carriage return at the end of a
 // line may belong to a Windows line end or to a name, so that line stands for both paths. Likewise,
@@ -71,16 +57,17 @@ pub fn parse(list: [u8], separator: u8) -> ChangeList {
 
   if separator == 0 and list.has('\n') and not list.has(0) { fail UnexpectedLines {} }
 
-  var places = List<List<u8>>(), marked_count: Size = 0
+  var places = List<List<u8>>(), marked = List<List<u8>>()
   for index, item in list.split(separator).list() {
     places.append(places_for(index, item, separator))
     if index == 0 and item.strip_prefix(paths.byte_order_mark) is some(unmarked) {
-      marked_count = places.size
+      marked = places
       places.append(places_for(index, unmarked, separator))
     }
   }
 
-  ChangeList { places, is_from_lines: separator == '\n', marked_count }
+  excuses = Excuses.of_list(separator, marked, places[marked.size..])
+  ChangeList { places, excuses }
 }
 
 fn places_for(index: Size, item: [u8], separator: u8) -> List<List<u8>> {

@@ -22,9 +22,6 @@ pub fn parse_place(relative: [u8]) -> List<u8>? {
 
 pub const byte_order_mark = "\u{feff}"
 
-// The part of this place that's directly in the top folder.
-pub fn highest_part(place: [u8]) -> [u8] { places_above(place).first() else place }
-
 pub fn folder_at(place: [u8]) -> List<u8> { concat([place, "/"]) }
 
 pub fn without_slash(path: [u8]) -> [u8] { path.strip_suffix("/") else path }

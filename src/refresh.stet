@@ -7,6 +7,7 @@ import ./change_list { ChangeList }
 import ./entries { Entry, Stride, are_in_order, has_path, is_well_formed }
 import ./format { index_of }
 import ./index { Index }
+import ./long_names { Excuses }
 import ./patch { Patched }
 import ./paths { Span, is_at, is_in_any }
 import ./scan
@@ -207,10 +208,9 @@ fn reread(top: io.Folder, last: Index, list: ChangeList) -> Refreshed {
   }
 
   places = exactly_spelled(top, last, widened(top, last, list.places))
-  scan.refuse_invalid_names(top, places, list)
   damaged = last.damaged_spans()
   stale = stale_paths(places, damaged)
-  found = read_stale(top, places, damaged, stale)
+  found = read_stale(top, places, damaged, stale, list.excuses)
   prove every before: List<Entry> {
     every after: List<Entry> {
       if is_tree(before) and is_tree(after) and lists_every_change(changed, last, before, after) {
@@ -266,7 +266,13 @@ fn stale_paths(places: [List<u8>], damaged: [Span]) -> Spans {
 }
 
 // Returns all that the folder has at the stale paths, in order.
-fn read_stale(top: io.Folder, places: [List<u8>], damaged: [Span], stale: Spans) -> List<Entry> {
+fn read_stale(
+  top: io.Folder,
+  places: [List<u8>],
+  damaged: [Span],
+  stale: Spans,
+  excuses: Excuses,
+) -> List<Entry> {
   proved require (every span in damaged { span.from < span.to })
     and are_stale(stale, places, damaged)
   claim if succeeds {
@@ -300,7 +306,7 @@ fn read_stale(top: io.Folder, places: [List<u8>], damaged: [Span], stale: Spans)
       if scan.has_seen(after) { has_read(scanned, after, places[..at]) }
     }
 
-    scanned.append(scan.entries_at(top, place, stale))
+    scanned.append(scan.entries_at(top, place, stale, excuses))
   }
 
   if not damaged.is_empty() { scanned.append(scan.entries_at(top, "", Spans.of(damaged))) }

@@ -6,7 +6,8 @@ import ./samples { Leaf, Names, SmallStride }
 with Fs, Disk, FileInfo, FileControl = FakeDisk.new()
 
 fn refreshed(last: [u8], changed: [List<u8>]) -> Refreshed {
-  refresh(io.Folder.open_to_read("docs"), Index.read(last), ChangeList { places: changed })
+  list = ChangeList { places: changed, excuses: Excuses { line_end: true } }
+  refresh(io.Folder.open_to_read("docs"), Index.read(last), list)
 }
 
 test "a complete list gives the old builder's bytes, whichever blocks are damaged" (

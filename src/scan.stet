@@ -3,44 +3,11 @@
 import file_trees { WalkAction, WalkEntry }
 import io
 import system
-import ./change_list { ChangeList }
 import ./entries { Entry, Totals, are_in_order, has_path }
+import ./long_names { Excuses, stat_at }
 import ./paths { name_of }
 import ./spans { Spans }
 import ./tree
-
-// What's at this place, if anything. With a line end's carriage return or a list's byte-order mark,
-// a real name may become too long for the disk. Nothing is there, so that's no failure.
-pub fn stat_at(top: io.Folder, place: [u8]) -> io.Stat? {
-  claim if succeeds {
-    (last io.Folder.stat returned seen and seen == result)
-      or ((place.ends_with("\r") or place.starts_with("/\u{feff}"))
-        and result is none
-        and io.Folder.stat failed io.Error { reason: :invalid, .. })
-  }
-
-  top.stat(name_of(place)) catch e {
-    if e.reason is :invalid and may_be_lengthened(place) { none } else { fail e }
-  }
-}
-
-fn may_be_lengthened(place: [u8]) -> Bool { place.ends_with("\r") or has_mark(place) }
-
-// Only the first name of a path can have a list's mark.
-fn has_mark(place: [u8]) -> Bool {
-  place.starts_with("/")
-    and place[1..].starts_with(paths.byte_order_mark)
-    and not place[1..].has('/')
-}
-
-// Fails for the names that `stat_at` lets pass, where the list's form can't be to blame for them.
-pub fn refuse_invalid_names(top: io.Folder, places: [List<u8>], list: ChangeList) {
-  for place in places {
-    if may_be_lengthened(place) and not list.may_have_lengthened(place) {
-      _ = top.stat(name_of(place))
-    }
-  }
-}
 
 // Whether a refresh could ask the disk about this place. It stops at a link above it by itself.
 pub fn can_ask_about(top: io.Folder, place: [u8]) -> Bool {
@@ -52,15 +19,19 @@ pub fn can_ask_about(top: io.Folder, place: [u8]) -> Bool {
   true
 }
 
-// Each place above this one has to be a folder.
+// For a place above a listed one. Each place above that has to be a folder.
 pub fn is_folder(top: io.Folder, place: [u8]) -> Bool {
-  stat = if has_mark(place) { stat_at(top, place) } else { top.stat(name_of(place)) }
-  stat?.kind == :folder
+  stat_at(top, place, long_names.for_folders_above)?.kind == :folder
 }
 
 // Returns the entries at this place and beneath it that are in `wanted`, in any order. It doesn't
 // enter a folder that has none of them. Each place above this one has to be a folder.
-pub fn entries_at(top: io.Folder, place: [u8], wanted: Spans) -> List<Entry> {
+pub fn entries_at(
+  top: io.Folder,
+  place: [u8],
+  wanted: Spans,
+  excuses: Excuses = Excuses {},
+) -> List<Entry> {
   claim if succeeds { are_wanted(result, wanted) }
 
   // A folder is read by one walk, which is told all that's wanted.
@@ -73,7 +44,7 @@ pub fn entries_at(top: io.Folder, place: [u8], wanted: Spans) -> List<Entry> {
           and found == result))
   }
 
-  stat = stat_at(top, place) else return []
+  stat = stat_at(top, place, excuses) else return []
   if stat.kind is :file and wanted.has(place) {
     return [file_entry(place, stat.size, stat.modified)]
   }

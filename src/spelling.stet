@@ -2,6 +2,7 @@
 // with other capitals or another form of an accent. The index has to have just the folder's.
 import io
 import ./index { Index }
+import ./long_names
 import ./lookalikes { Lookalike }
 import ./paths { is_at, name_of }
 import ./scan
@@ -65,8 +66,8 @@ pub fn Spellings.former_places(
 fn Spellings.may_be_one_name(edit self, top: io.Folder, pair: Lookalike) -> Bool {
   if not scan.can_ask_about(top, pair.indexed) { return false }
   folder = folder_of(pair.listed)
-  if scan.stat_at(top, pair.listed) is not none { return @is_misspelled(top, folder, pair.indexed) }
-  if scan.stat_at(top, pair.indexed) is not none { return false }
+  if is_found(top, pair.listed) { return @is_misspelled(top, folder, pair.indexed) }
+  if is_found(top, pair.indexed) { return false }
 
   // Both have gone. Even where case matters, the form of an accent may not.
   not (pair.differs_in_case() and @shows_that_case_matters(top, folder))
@@ -93,7 +94,7 @@ fn Spellings.is_settled(self, place: [u8]) -> Bool {
 
 // Whether the disk finds something at this place by a name that `folder`, just above, doesn't list.
 fn Spellings.is_misspelled(edit self, top: io.Folder, folder: [u8], place: [u8]) -> Bool {
-  if @is_settled(place) or scan.stat_at(top, place) is none { return false }
+  if @is_settled(place) or not is_found(top, place) { return false }
 
   // Listing a large folder is slow, and on most disks this one question settles every plain name.
   name = place[folder.size + 1..]
@@ -104,6 +105,11 @@ fn Spellings.is_misspelled(edit self, top: io.Folder, folder: [u8], place: [u8])
 
   names = @listings.get_or_insert_by(folder, () => Set.of(top.list_names(name_of(folder))))
   not names.has(name_of(name))
+}
+
+// Whether the disk finds something at this place, by any spelling.
+fn is_found(top: io.Folder, place: [u8]) -> Bool {
+  long_names.stat_at(top, place, long_names.for_spelling) is not none
 }
 
 fn folder_of(place: [u8]) -> [u8] { place.cut_last('/').0 }
