@@ -5,29 +5,27 @@ import system
 import ./draft { Draft }
 import ./index { magic }
 
-pub table Refusal | message: Str {
-  inside_folder   | "the index can't be inside the folder that it describes"
-  not_an_index    | "the --index file isn't an index. If it's a damaged one, remove it first"
+// Why a file may not be written.
+pub type Refusal = inside_folder | not_an_index | is_the_index
+
+type Role = the_index | the_copy
+
+table message(refusal: Refusal, role: Role) -> Str {
+  :inside_folder | :the_index => "the index can't be inside the folder that it describes"
+  :inside_folder | :the_copy  => "it's inside the folder that the index describes"
+  :not_an_index  | :the_index => "the --index file isn't an index. If it's a damaged one, remove it first"
+  :not_an_index  | :the_copy  => "it isn't an index. If it's a damaged one, remove it first"
+  :is_the_index  | _          => "it's the index itself"
 }
 
 pub Refusal is Shown {
-  fn text(self) -> Text { @message }
+  fn text(self) -> Text { message(self, :the_index) }
 }
 
 pub data CopyFailure { file: Text, reason: Text }
 
 pub CopyFailure is Shown {
   fn text(self) -> Text { "can't keep a copy in {@file}: {@reason}" }
-}
-
-table CopyRefusal | message: Str {
-  is_the_index    | "it's the index itself"
-  inside_folder   | "it's inside the folder that the index describes"
-  not_an_index    | "it isn't an index. If it's a damaged one, remove it first"
-}
-
-CopyRefusal is Shown {
-  fn text(self) -> Text { @message }
 }
 
 // Replaces the index of `folder`, and returns a summary. `make` gets the last index, which is empty
@@ -142,22 +140,20 @@ fn try_to_replace<E>(
   target = outside_target(index, folder)
   next_index = try draft.begin(target)
   last = read_target(target)
-  kept = copy_target(keep, target) catch e { fail copy_failure(keep, "{e}") }
+  kept = for_copy(keep, () => copy_target(keep, target))
   next_copy: Draft? = if last.is_empty() {
     none
   } else {
-    try (begin_copy(kept, folder) catch e { fail copy_failure(keep, "{e}") })
+    try for_copy(keep, () => begin_copy(kept, folder))
   }
 
   (file, summary) = make(last)
-  if next_copy is some(next) {
-    next.write(last) catch e { fail copy_failure(keep, "{e}") }
-  }
+  if next_copy is some(next) { for_copy(keep, () => next.write(last)) }
 
   next_index.write(file)  // A disk that's too full for this mustn't cost the earlier copy.
   if next_copy is some(next) {
     if read_target(target) != last { return none }
-    publish_copy(next) catch e { fail copy_failure(keep, "{e}") }
+    for_copy(keep, () => publish_copy(next))
   }
 
   if read_target(target) != last { return none }
@@ -183,8 +179,16 @@ pub fn remove_draft(file: Path, folder: Path) {
   _ = take turn
 }
 
-fn copy_failure(keep: Path, reason: Str) -> CopyFailure {
-  CopyFailure { file: keep.display(), reason }
+// Runs a step of saving the copy, and words any failure as the copy's.
+fn for_copy<T>(keep: Path, step: fn() -> T fails Refusal | io.Error) -> T {
+  step() catch e {
+    reason: Text = match e {
+      Refusal(refusal) => message(refusal, :the_copy)
+      io.Error(failure) => "{failure}"
+    }
+
+    fail CopyFailure { file: keep.display(), reason }
+  }
 }
 
 // Returns where `keep` leads, if that's neither the index nor a document.
@@ -199,25 +203,25 @@ fn copy_target(keep: Path, index: Path) -> Path {
 
   // `is_same_file` is false while there's no index.
   has_same_path = io.is_within(target, index) and io.is_within(index, target)
-  if has_same_path or io.is_same_file(target, index) { fail CopyRefusal.is_the_index }
-  refuse_document_at(target)
+  if has_same_path or io.is_same_file(target, index) { fail Refusal.is_the_index }
+  refuse_document(start_of(target))
   target
 }
 
 fn begin_copy(target: Path, folder: Path) -> Draft? {
-  if io.is_within(target, folder) { fail CopyRefusal.inside_folder }
+  refuse_inside(target, folder)
   draft.begin(target)
 }
 
 fn publish_copy(next: Draft) {
-  refuse_document_at(next.path)  // One may have been put there while the index was being made.
+  refuse_document(start_of(next.path))  // One may have been put there in the meantime.
   next.publish()
 }
 
-fn refuse_document_at(target: Path) {
-  if not is_there(target) { return }
-  start = io.open(target).into_reader(max_bytes: magic.size).read_all()
-  if not begins_as_index(start) { fail CopyRefusal.not_an_index }
+// Enough of the file to tell it from a document, which may be huge.
+fn start_of(target: Path) -> List<u8> {
+  if not is_there(target) { return [] }
+  io.open(target).into_reader(max_bytes: magic.size).read_all()
 }
 
 // Returns the index of `folder`, which is empty if there's none. It refuses what `replace` does,
@@ -250,12 +254,14 @@ fn outside_target(index: Path, folder: Path) -> Path {
 
   // A save follows a link to a file that's missing, but `is_within` doesn't.
   target = file_details.resolve_link(index)
-  if io.is_within(target, folder) { fail Refusal.inside_folder }
+  refuse_inside(target, folder)
   target
 }
 
-fn refuse_document(contents: [u8]) {
-  if not begins_as_index(contents) { fail Refusal.not_an_index }
+fn refuse_inside(target: Path, folder: Path) {
+  if io.is_within(target, folder) { fail Refusal.inside_folder }
 }
 
-fn begins_as_index(contents: [u8]) -> Bool { magic.starts_with(contents.first_items(magic.size)) }
+fn refuse_document(contents: [u8]) {
+  if not magic.starts_with(contents.first_items(magic.size)) { fail Refusal.not_an_index }
+}
