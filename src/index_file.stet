@@ -28,14 +28,34 @@ pub CopyFailure is Shown {
   fn text(self) -> Text { "can't keep a copy in {@file}: {@reason}" }
 }
 
-// Replaces the index of `folder`, and returns a summary. `make` gets the last index, which is empty
-// if there was none, and returns the new one and that summary. Other runs wait meanwhile, and a
-// crash leaves one whole index or the other.
+// The index of `folder`, and where to keep a copy of the last one, if anywhere.
+pub data Destination { index: Path, folder: Path, keep: Path? = none }
+
+pub data Replaced { summary: Text, kept_copy: Bool }
+
+// `make` gets the last index, which is empty if there was none, and returns the new one and a
+// summary. Other runs wait meanwhile, and a crash leaves one whole index or the other.
+//
+// There are two ways, which take the same turns. `io.update` can't save a second file during its
+// turn, so keeping a copy takes drafts. But those have to poll for a turn, say nothing about a long
+// wait, and read the whole index again to see if it has changed, so they aren't used without need.
 pub fn replace<E>(
+  to: Destination,
+  make: readonly fn([u8]) -> (List<u8>, Text) fails E,
+) -> Replaced {
+  claim if to.keep is not none { replace_alone never called }
+
+  // A new file is private from the start. `io.update_private` would also undo the user's chmod.
+  system.private_file_modes()
+  keep = to.keep else return replace_alone(to.index, to.folder, make)
+  replace_and_keep(to.index, to.folder, keep, make)
+}
+
+fn replace_alone<E>(
   index: Path,
   folder: Path,
   make: readonly fn([u8]) -> (List<u8>, Text) fails E,
-) -> Text {
+) -> Replaced {
   // Nothing is written but one file, which was first found to be outside the folder.
   claim before io.update(saved, _, _, _) {
     last file_details.resolve_link(index) returned target
@@ -45,12 +65,8 @@ pub fn replace<E>(
 
   claim never uses files except [files.read, io.update]
 
-  target = outside_target(index, folder)
-
-  // A new index is private from the start. `update_private` would also undo the user's chmod.
-  system.private_file_modes()
   var summary = ""
-  io.update(target, contents => {
+  io.update(outside_target(index, folder), contents => {
     last = contents else []
     refuse_document(last)
     (file, text) = make(last)
@@ -58,13 +74,11 @@ pub fn replace<E>(
     file
   })
 
-  summary
+  Replaced { summary, kept_copy: false }
 }
 
-pub data Replaced { summary: Text, kept_copy: Bool }
-
-// Like `replace`, but first saves the last index at `keep`, unless there was none.
-pub fn replace_and_keep<E>(
+// It first saves the last index at `keep`, unless there was none.
+fn replace_and_keep<E>(
   index: Path,
   folder: Path,
   keep: Path,
@@ -76,7 +90,6 @@ pub fn replace_and_keep<E>(
 
   claim never uses files except [files.read, try_to_replace]
 
-  system.private_file_modes()
   loop {
     if try_to_replace(index, folder, keep, make) is some(replaced) { return replaced }
 
@@ -137,46 +150,51 @@ fn try_to_replace<E>(
     io.sync_parent,
   ]
 
+  drafts = try begin_drafts(index, folder, keep)
+  (file, summary) = make(drafts.last)
+  drafts.write(file)
+  if not drafts.publish(file) { return none }
+  Replaced { summary, kept_copy: drafts.of_copy is not none }
+}
+
+// They hold both files' turns. There's none of the copy if the last index is empty.
+type Drafts { of_index: Draft, of_copy: Draft?, keep: Path, last: List<u8> }
+
+// Returns none if another run has either turn.
+fn begin_drafts(index: Path, folder: Path, keep: Path) -> Drafts? {
   target = outside_target(index, folder)
-  next_index = try draft.begin(target)
+  of_index = try draft.begin(target)
   last = read_target(target)
   kept = for_copy(keep, () => copy_target(keep, target))
-  next_copy: Draft? = if last.is_empty() {
-    none
-  } else {
-    try for_copy(keep, () => begin_copy(kept, folder))
+  if last.is_empty() { return Drafts { of_index, of_copy: none, keep, last } }
+  of_copy = try for_copy(keep, () => begin_copy(kept, folder))
+  Drafts { of_index, of_copy, keep, last }
+}
+
+// Neither is published yet, so a disk that's too full for the index doesn't cost the earlier copy.
+fn Drafts.write(self, file: [u8]) {
+  if @of_copy is some(next) { for_copy(@keep, () => next.write(@last)) }
+  @of_index.write(file)
+}
+
+// The copy goes first. Returns false if another program has changed the index.
+fn Drafts.publish(self, file: List<u8>) -> Bool {
+  target = @of_index.path
+  if @of_copy is some(next) {
+    if read_target(target) != @last { return false }
+    for_copy(@keep, () => publish_copy(next))
   }
 
-  (file, summary) = make(last)
-  if next_copy is some(next) { for_copy(keep, () => next.write(last)) }
-
-  next_index.write(file)  // A disk that's too full for this mustn't cost the earlier copy.
-  if next_copy is some(next) {
-    if read_target(target) != last { return none }
-    for_copy(keep, () => publish_copy(next))
-  }
-
-  if read_target(target) != last { return none }
-  if file == last {
-    // As in `replace`, it keeps its time and its hard links.
+  if read_target(target) != @last { return false }
+  if file == @last {
+    // As with `io.update`, it keeps its time and its hard links.
     io.sync(target)
     io.sync_parent(target)
   } else {
-    next_index.publish()
+    @of_index.publish()
   }
 
-  Replaced { summary, kept_copy: next_copy is not none }
-}
-
-// Removes any hidden file that a stopped run left for this one, by taking its turn and giving that
-// up. If the turn is taken, the file is another run's by now.
-pub fn remove_draft(file: Path, folder: Path) {
-  claim before draft.begin(path) { last io.is_within(path, folder) returned false }
-  claim never uses files except [files.read, draft.begin, Disk.unlink]
-
-  // Where no draft can be made, none was left.
-  turn = draft.begin(outside_target(file, folder)) catch _ { return }
-  _ = take turn
+  true
 }
 
 // Runs a step of saving the copy, and words any failure as the copy's.
@@ -222,6 +240,17 @@ fn publish_copy(next: Draft) {
 fn start_of(target: Path) -> List<u8> {
   if not is_there(target) { return [] }
   io.open(target).into_reader(max_bytes: magic.size).read_all()
+}
+
+// Removes any hidden file that a stopped run left for this one, by taking its turn and giving that
+// up. If the turn is taken, the file is another run's by now.
+pub fn remove_draft(file: Path, folder: Path) {
+  claim before draft.begin(path) { last io.is_within(path, folder) returned false }
+  claim never uses files except [files.read, draft.begin, Disk.unlink]
+
+  // Where no draft can be made, none was left.
+  turn = draft.begin(outside_target(file, folder)) catch _ { return }
+  _ = take turn
 }
 
 // Returns the index of `folder`, which is empty if there's none. It refuses what `replace` does,

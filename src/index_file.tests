@@ -15,7 +15,8 @@ fn replace_while_writing(name: Str, contents: Str) -> Text {
   io.save("index", "FOLDIDX1 last")
   outcomes = tasks.map([true, false], replaces => {
     if replaces {
-      return replace_and_keep("index", "docs", "copy", slowly_extend).summary
+      to = Destination { index: "index", folder: "docs", keep: "copy" }
+      return replace(to, slowly_extend).summary
     }
 
     _ = Timer.sleep(1s)

@@ -9,7 +9,7 @@ import ./changes
 import ./differences
 import ./entries { Details, Stride }
 import ./index { Index }
-import ./index_file
+import ./index_file { Destination }
 import ./old_indexer { OldIndexer }
 import ./paths
 import ./refresh { Refreshed }
@@ -70,27 +70,15 @@ fn read_changes(file: Path?, separator: u8) -> ChangeList {
 }
 
 // Saves the index that `make` returns, and prints its summary.
-fn replace_index<E>(
-  index_path: Path,
-  folder: Path,
-  keep: Path?,
-  make: readonly fn([u8]) -> (List<u8>, Text) fails E,
-) {
-  claim if keep is not none { index_file.replace never called }
-
-  if keep is some(copy_path) {
-    replaced = index_file.replace_and_keep(index_path, folder, copy_path, make)
-    Console.print(replaced.summary)
-    if replaced.kept_copy { Console.print("kept a copy of the last index") }
-  } else {
-    Console.print(index_file.replace(index_path, folder, make))
-  }
+fn save<E>(to: Destination, make: readonly fn([u8]) -> (List<u8>, Text) fails E) {
+  replaced = index_file.replace(to, make)
+  Console.print(replaced.summary)
+  if replaced.kept_copy { Console.print("kept a copy of the last index") }
 }
 
-fn run_refresh(index_path: Path, folder: Path, list: Path?, settings: Refresh) {
+fn run_refresh(to: Destination, list: Path?, settings: Refresh) {
   changed = read_changes(list, separator_for(settings.null))
-  keep = settings.keep?.path()
-  replace_index(index_path, folder, keep, last => next_index(folder, last, changed, settings))
+  save(to, last => next_index(to.folder, last, changed, settings))
 }
 
 // Returns the index to save, and a summary.
@@ -170,9 +158,9 @@ fn summarize(last: Index, refreshed: Refreshed) -> Text {
   text
 }
 
-fn run_rebuild(index_path: Path, folder: Path, settings: Rebuild) {
-  replace_index(index_path, folder, settings.keep?.path(), _ => {
-    file = old_indexer.rebuild(folder, settings.stride)
+fn run_rebuild(to: Destination, settings: Rebuild) {
+  save(to, _ => {
+    file = old_indexer.rebuild(to.folder, settings.stride)
     text = "the old builder wrote {file.size} bytes"
     (file, text)
   })
@@ -218,12 +206,16 @@ fn run_lookup(index_path: Path, place: [u8]) -> u8 {
   report(1, "{paths.shown(place)} isn't in the index")
 }
 
+fn Options.destination(self, folder: cli.File, keep: cli.File?) -> Destination {
+  Destination { index: @index.path(), folder: folder.path(), keep: keep?.path() }
+}
+
 fn run(options: Options) -> u8 {
   index_path = options.index.path()
   match options.command {
     :refresh(folder, list, settings) =>
-      run_refresh(index_path, folder.path(), list.path(), settings)
-    :rebuild(folder, settings) => run_rebuild(index_path, folder.path(), settings)
+      run_refresh(options.destination(folder, settings.keep), list.path(), settings)
+    :rebuild(folder, settings) => run_rebuild(options.destination(folder, settings.keep), settings)
     :changes(folder, given, settings) =>
       return run_changes(index_path, folder.path(), given, settings)
     :lookup(path) => return run_lookup(index_path, given_place(path))
