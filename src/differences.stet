@@ -135,18 +135,11 @@ pub fn lines(found: [Difference]) -> Text {
   for difference in found {
     path = paths.shown(difference.path)
     text.add(match difference.kind {
-      :added(details) => "added {path} {numbers(details)}\n"
+      :added(details) => "added {path} {details.amounts()}\n"
       :changed(size, was) => "changed {path} bytes={size} was={was}\n"
-      :removed(details) => "removed {path} {numbers(details)}\n"
+      :removed(details) => "removed {path} {details.amounts()}\n"
     })
   }
 
   text
-}
-
-fn numbers(details: Details) -> Text {
-  match details {
-    :file(size, _) => "bytes={size}"
-    :folder(totals) => totals.shown()
-  }
 }

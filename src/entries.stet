@@ -5,10 +5,16 @@ pub type Amount = Int where it >= 0
 // All that's beneath a folder, at any depth.
 pub data Totals { bytes: Amount = 0, files: Amount = 0, folders: Amount = 0 }
 
-pub fn Totals.shown(self) -> Text { "bytes={@bytes} files={@files} folders={@folders}" }
-
 // A file's time is in whole seconds since 1970.
 pub type Details = file(size: Amount, modified: Int) | folder(Totals)
+
+// A file's size or a folder's totals, as they're printed.
+pub fn Details.amounts(self) -> Text {
+  match self {
+    :file(size, _) => "bytes={size}"
+    :folder(totals) => "bytes={totals.bytes} files={totals.files} folders={totals.folders}"
+  }
+}
 
 pub data Entry { path: List<u8>, details: Details }
 

@@ -7,12 +7,13 @@ import tasks
 import ./change_list { ChangeList }
 import ./changes
 import ./differences
-import ./entries { Details, Stride }
+import ./entries { Stride }
 import ./index { Index }
 import ./index_file { Destination }
-import ./old_indexer { OldIndexer }
+import ./lookup
+import ./next_index
 import ./paths
-import ./refresh { Refreshed }
+import ./summary
 import ./verify
 
 // Keeps a document viewer's index of a folder up to date.
@@ -73,97 +74,16 @@ fn read_changes(file: Path?, separator: u8) -> ChangeList {
 fn save<E>(to: Destination, make: readonly fn([u8]) -> (List<u8>, Text) fails E) {
   replaced = index_file.replace(to, make)
   Console.print(replaced.summary)
-  if replaced.kept_copy { Console.print("kept a copy of the last index") }
+  if replaced.kept_copy { Console.print(summary.kept_copy) }
 }
 
 fn run_refresh(to: Destination, list: Path?, settings: Refresh) {
   changed = read_changes(list, separator_for(settings.null))
-  save(to, last => next_index(to.folder, last, changed, settings))
-}
-
-// Returns the index to save, and a summary.
-fn next_index(
-  folder: Path,
-  last_file: [u8],
-  changed: ChangeList,
-  settings: Refresh,
-) -> (List<u8>, Text) {
-  // With or without the checks, it's the refresh of the last index for the whole list, from this
-  // folder.
-  claim if succeeds {
-    last Index.read(last_file) returned last_index
-      and last refresh.refresh(_, last_index, changed) returned refreshed
-      and refreshed.patched.file == result.0
-  }
-
-  claim before io.Folder.open_to_read(opened) { opened == folder }
-
-  claim if succeeds and not settings.no_check {
-    last Index.read(last_file) returned last_index
-      and verify.was_rebuilt(result.0, folder, last_index.stride)
-  }
-
-  claim if succeeds and not settings.no_check {
-    last refresh.refresh returned refreshed
-      and verify.were_found(result.0, refreshed.patched.entries)
-      and verify.were_missed(result.0, refreshed.patched.removed)
-  }
-
-  // The summary says that the stride was lost if there was an index whose header gives none, and
-  // only then.
-  claim if succeeds {
-    reports_lost_stride(result.1) == (last_file.size > 0 and index.stated_stride(last_file) is none)
-  }
-
-  last = Index.read(last_file)
-  refreshed = refresh.refresh(io.Folder.open_to_read(folder), last, changed)
-  var summary = summarize(last, refreshed)
-  if not settings.no_check {
-    verify.against_rebuild(refreshed.patched.file, folder, last.stride)
-    verify.through_lookups(refreshed.patched)
-    summary.add("\nchecked against a full rebuild and the old lookups")
-  }
-
-  (take refreshed.patched.file, summary)
-}
-
-spec fn reports_lost_stride(summary: Str) -> Bool {
-  summary.starts_with(
-    "no usable index, so the whole folder was read\nthe header was damaged, so the stride is now 64\n"
-  )
-}
-
-fn summarize(last: Index, refreshed: Refreshed) -> Text {
-  proved require if last.has_damaged_header { refreshed.started_over and last.stride == 64 }
-  claim reports_lost_stride(result) == last.has_damaged_header
-
-  work = refreshed.patched.work
-  var text = if refreshed.started_over {
-    "no usable index, so the whole folder was read\n"
-  } else {
-    ""
-  }
-
-  if last.has_damaged_header {
-    text.add("the header was damaged, so the stride is now {last.stride}\n")
-  }
-
-  prove if last.has_damaged_header { reports_lost_stride(text) }
-  spec notices = text
-  text.add("blocks: {work.reused_blocks} reused ({work.moved_blocks} moved), ")
-  text.add("{work.written_blocks} written, {refreshed.damaged_blocks} found damaged\n")
-  text.add("entries: {refreshed.read_count} read, {refreshed.patched.removed.size} removed, ")
-  text.add("{work.redone_totals} with totals redone")
-  prove text.starts_with(notices) and text[notices.size] == 'b'
-  text
+  save(to, last => next_index.by_refresh(to.folder, last, changed, settings.no_check))
 }
 
 fn run_rebuild(to: Destination, settings: Rebuild) {
-  save(to, _ => {
-    file = old_indexer.rebuild(to.folder, settings.stride)
-    text = "the old builder wrote {file.size} bytes"
-    (file, text)
-  })
+  save(to, _ => next_index.by_rebuild(to.folder, settings.stride))
 }
 
 fn given_place(path: cli.Setting) -> List<u8> {
@@ -188,22 +108,12 @@ fn run_changes(index_path: Path, folder: Path, given: [cli.Setting], settings: C
   if found.is_clean() { 0 } else { 1 }
 }
 
-fn describe(details: Details) -> Text {
-  match details {
-    :file(size, modified) => "bytes={size} modified={modified}"
-    :folder(totals) => totals.shown()
-  }
-}
-
 fn run_lookup(index_path: Path, place: [u8]) -> u8 {
-  candidates = [copy place, paths.folder_at(place)]
-  for at, answer in OldIndexer.look_up(io.read(index_path), candidates) {
-    details = answer else continue
-    Console.print("{paths.shown(candidates[at])} {describe(details)}")
-    return 0
-  }
+  entry = lookup.find(io.read(index_path), place)
+    else return report(1, "{paths.shown(place)} isn't in the index")
 
-  report(1, "{paths.shown(place)} isn't in the index")
+  Console.print(lookup.line(entry))
+  0
 }
 
 fn Options.destination(self, folder: cli.File, keep: cli.File?) -> Destination {

@@ -9,6 +9,8 @@ import server/scenarios {
   CommandResult, check_all_or_nothing, check_concurrent, main_host, power_loss, read_file,
   read_file_bytes, remove_file, run_command, write_file,
 }
+import ./entries { Details }
+import ./old_indexer { OldIndexer }
 import ./samples
 
 fn with_tool(scene: fn()) {
