@@ -242,9 +242,14 @@ fn start_of(target: Path) -> List<u8> {
   io.open(target).into_reader(max_bytes: magic.size).read_all()
 }
 
-// Removes any hidden file that a stopped run left for this one, by taking its turn and giving that
-// up. If the turn is taken, the file is another run's by now.
-pub fn remove_draft(file: Path, folder: Path) {
+// Removes any hidden files that a stopped `replace` left.
+pub fn remove_drafts(to: Destination) {
+  remove_draft(to.index, to.folder)
+  if to.keep is some(keep) { remove_draft(keep, to.folder) }
+}
+
+// It takes the file's turn, and gives that up. If the turn is taken, the draft is another run's.
+fn remove_draft(file: Path, folder: Path) {
   claim before draft.begin(path) { last io.is_within(path, folder) returned false }
   claim never uses files except [files.read, draft.begin, Disk.unlink]
 

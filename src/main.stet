@@ -1,9 +1,7 @@
 // The command line. README.md describes each command.
 import cli
 import io
-import runtime
 import system
-import tasks
 import ./change_list { ChangeList }
 import ./changes
 import ./differences
@@ -13,6 +11,7 @@ import ./index_file { Destination }
 import ./lookup
 import ./next_index
 import ./paths
+import ./recovery
 import ./summary
 import ./verify
 
@@ -70,19 +69,20 @@ fn read_changes(file: Path?, separator: u8) -> ChangeList {
   }
 }
 
-// Saves the index that `make` returns, and prints its summary.
-fn save<E>(to: Destination, make: readonly fn([u8]) -> (List<u8>, Text) fails E) {
+// Saves the index that `make` returns, prints its summary, and returns the exit code.
+fn save<E>(to: Destination, make: readonly fn([u8]) -> (List<u8>, Text) fails E) -> u8 {
   replaced = index_file.replace(to, make)
   Console.print(replaced.summary)
   if replaced.kept_copy { Console.print(summary.kept_copy) }
+  0
 }
 
-fn run_refresh(to: Destination, list: Path?, settings: Refresh) {
+fn run_refresh(to: Destination, list: Path?, settings: Refresh) -> u8 {
   changed = read_changes(list, separator_for(settings.null))
   save(to, last => next_index.by_refresh(to.folder, last, changed, settings.no_check))
 }
 
-fn run_rebuild(to: Destination, settings: Rebuild) {
+fn run_rebuild(to: Destination, settings: Rebuild) -> u8 {
   save(to, _ => next_index.by_rebuild(to.folder, settings.stride))
 }
 
@@ -123,15 +123,18 @@ fn Options.destination(self, folder: cli.File, keep: cli.File?) -> Destination {
 fn run(options: Options) -> u8 {
   index_path = options.index.path()
   match options.command {
-    :refresh(folder, list, settings) =>
-      run_refresh(options.destination(folder, settings.keep), list.path(), settings)
-    :rebuild(folder, settings) => run_rebuild(options.destination(folder, settings.keep), settings)
+    :refresh(folder, list, settings) => {
+      to = options.destination(folder, settings.keep)
+      recovery.run(to, () => run_refresh(to, list.path(), settings))
+    }
+    :rebuild(folder, settings) => {
+      to = options.destination(folder, settings.keep)
+      recovery.run(to, () => run_rebuild(to, settings))
+    }
     :changes(folder, given, settings) =>
-      return run_changes(index_path, folder.path(), given, settings)
-    :lookup(path) => return run_lookup(index_path, given_place(path))
+      recovery.run(none, () => run_changes(index_path, folder.path(), given, settings))
+    :lookup(path) => recovery.run(none, () => run_lookup(index_path, given_place(path)))
   }
-
-  0
 }
 
 fn report(exit_code: u8, message: Str) -> u8 {
@@ -144,35 +147,11 @@ fn report_mismatch(mismatch: verify.Mismatch) -> u8 {
   exit_code
 }
 
-// A stop closes the run's files before its drafts can remove themselves.
-fn remove_drafts(options: Options) {
-  (folder, keep) = match options.command {
-    :refresh(folder, _, settings) => (folder.path(), settings.keep?.path())
-    :rebuild(folder, settings) => (folder.path(), settings.keep?.path())
-    :changes(_, _, _) | :lookup(_) => return
-  }
-
-  index_file.remove_draft(options.index.path(), folder)
-  if keep is some(copy_path) { index_file.remove_draft(copy_path, folder) }
-}
-
-fn report_stop(options: Options, stop: tasks.StopReport) -> u8 {
-  // A call of the old code panics there, and only if its process has ended.
-  has_died = runtime.last_stop() is some(details) and details.file.starts_with("std/foreign")
-  remove_drafts(options)
-  if not has_died { return report(2, "{stop}") }
-  report(2, "the process for the old builder and the old lookups died, so nothing was saved")
-}
-
 fn main() -> u8 {
   options = cli.read<Options>("refresher") catch e { return cli.report(e) }
-
-  // If the old code's process dies, its call panics. That can't be caught closer to the call, since
-  // `io.update` runs no isolated task.
-  tasks.isolated(() => run(options)) catch e {
+  run(options) catch e {
     match e {
       verify.Mismatch(mismatch) => report_mismatch(mismatch)
-      tasks.StopReport(stop) => report_stop(options, stop)
       else => report(2, "{e}")
     }
   }
