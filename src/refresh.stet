@@ -23,43 +23,51 @@ pub data Refreshed {
   started_over: Bool = false,  // the last index was of no use, so all of the folder was read
 }
 
+// The main promises of a refresh. `before` is what the folder held when the last index was built,
+// and `after` is what it holds now.
+spec fn keeps_promises(patched: Patched, last: Index, changed: [List<u8>]) -> Bool {
+  matches_a_rebuild(patched, last, changed)
+    and totals_add_up(patched, last)
+    and takes_in_the_list(patched, last, changed)
+}
+
+// A complete list gives the old builder's bytes, whichever blocks are damaged.
+spec fn matches_a_rebuild(patched: Patched, last: Index, changed: [List<u8>]) -> Bool {
+  every before: List<Entry> {
+    every after: List<Entry> {
+      if went_from(last, before, after) and lists_every_change(changed, last, before, after) {
+        patched.file == index_of(after, last.stride)
+      }
+    }
+  }
+}
+
+// Every total is the sum of what's beneath it, whatever the list leaves out.
+spec fn totals_add_up(patched: Patched, last: Index) -> Bool {
+  every before: List<Entry> {
+    if last.was_built_from(before) and is_tree(before) and scan.has_seen_real_paths() {
+      holds_a_tree(patched, last.stride)
+    }
+  }
+}
+
+// Even then, each listed change gets in, and nothing is lost or made up.
+spec fn takes_in_the_list(patched: Patched, last: Index, changed: [List<u8>]) -> Bool {
+  every before: List<Entry> {
+    every after: List<Entry> {
+      if went_from(last, before, after) { is_caught_up(patched.tree, before, after, changed) }
+    }
+  }
+}
+
+// The last index is of one real tree, and each scan has seen the other.
+spec fn went_from(last: Index, before: [Entry], after: [Entry]) -> Bool {
+  last.was_built_from(before) and is_tree(before) and is_tree(after) and scan.has_seen(after)
+}
+
 // A changed place stands for all that's beneath it too, so that a folder can be moved or removed.
 pub fn refresh(top: io.Folder, last: Index, list: ChangeList) -> Refreshed {
-  spec changed = list.places
-
-  // A complete list gives the old builder's bytes, whichever blocks are damaged.
-  claim every before: List<Entry> {
-    every after: List<Entry> {
-      if succeeds
-          and last.was_built_from(before)
-          and is_tree(before)
-          and is_tree(after)
-          and lists_every_change(changed, last, before, after)
-          and scan.has_seen(after) {
-        result.patched.file == index_of(after, last.stride)
-      }
-    }
-  }
-
-  // Every total is the sum of what's beneath it, whatever the list leaves out.
-  claim every before: List<Entry> {
-    if succeeds and last.was_built_from(before) and is_tree(before) and scan.has_seen_real_paths() {
-      holds_a_tree(result.patched, last.stride)
-    }
-  }
-
-  // Even then, each listed change gets in, and nothing is lost or made up.
-  claim every before: List<Entry> {
-    every after: List<Entry> {
-      if succeeds
-          and last.was_built_from(before)
-          and is_tree(before)
-          and is_tree(after)
-          and scan.has_seen(after) {
-        is_caught_up(result.patched.tree, before, after, changed)
-      }
-    }
-  }
+  claim if succeeds { keeps_promises(result.patched, last, list.places) }
 
   // If a block is damaged, the folder is scanned from the top for all the paths that it may have
   // held, and nothing that the scan finds is dropped.
@@ -145,18 +153,8 @@ fn start_over(top: io.Folder, last: Index) -> Refreshed {
   spec all_scanned = scanned
   found = scan.in_order(scanned)
   blank = Index.blank(last.stride)
-  spec nothing = List<Entry>()
-  prove blank.was_built_from(nothing) and is_tree(nothing)
-  prove every after: List<Entry> {
-    if is_tree(after) and scan.is_scan_of(after, "", everything, all_scanned) {
-      tree.differ_only_in(nothing, after, everything) and tree.is_found_in(found, after, everything)
-    }
-  } by {
-    prove every entry in after { everything.holds(entry.path) and is_at(entry.path, "") } by {
-      tree.well_formed_is_indexed(entry)
-    }
-  }
-
+  prove blank.was_built_from(List<Entry>()) and is_tree(List<Entry>())
+  proof a_whole_scan_misses_nothing(all_scanned, found, everything)
   patched = patch.apply(blank, everything, found) catch e {
     match e {
       block.Malformed(_) | patch.Orphan(_) =>
@@ -174,78 +172,16 @@ fn start_over(top: io.Folder, last: Index) -> Refreshed {
 }
 
 fn reread(top: io.Folder, last: Index, list: ChangeList) -> Refreshed {
-  spec changed = list.places
+  claim if succeeds { keeps_promises(result.patched, last, list.places) }
 
-  claim every before: List<Entry> {
-    every after: List<Entry> {
-      if succeeds
-          and last.was_built_from(before)
-          and is_tree(before)
-          and is_tree(after)
-          and lists_every_change(changed, last, before, after)
-          and scan.has_seen(after) {
-        result.patched.file == index_of(after, last.stride)
-      }
-    }
-  }
-
-  claim every before: List<Entry> {
-    if succeeds and last.was_built_from(before) and is_tree(before) and scan.has_seen_real_paths() {
-      holds_a_tree(result.patched, last.stride)
-    }
-  }
-
-  claim every before: List<Entry> {
-    every after: List<Entry> {
-      if succeeds
-          and last.was_built_from(before)
-          and is_tree(before)
-          and is_tree(after)
-          and scan.has_seen(after) {
-        is_caught_up(result.patched.tree, before, after, changed)
-      }
-    }
-  }
-
-  places = exactly_spelled(top, last, widened(top, last, list.places))
+  places = in_folder_and_index_spellings(top, last, widened(top, last, list.places))
   damaged = last.damaged_spans()
   stale = stale_paths(places, damaged)
   found = read_stale(top, places, damaged, stale, list.excuses)
-  prove every before: List<Entry> {
-    every after: List<Entry> {
-      if is_tree(before) and is_tree(after) and lists_every_change(changed, last, before, after) {
-        tree.differ_only_in(before, after, stale)
-      }
-    }
-  } by {
-    // Whatever was listed, on either side of the change, is still covered by a wider place.
-    prove every entry in before {
-      if is_listed(entry.path, changed) { is_listed(entry.path, places) }
-    }
-
-    prove every entry in after {
-      if is_listed(entry.path, changed) { is_listed(entry.path, places) }
-    }
-  }
-
   patched = patch.apply(last, stale, found)
-  prove every before: List<Entry> {
-    every after: List<Entry> {
-      if last.was_built_from(before)
-          and is_tree(before)
-          and is_tree(after)
-          and scan.has_seen(after) {
-        is_caught_up(patched.tree, before, after, changed)
-      }
-    }
-  } by {
-    prove every path: [u8] {
-      if path.size > 0 and path[0] == '/' and is_listed(path, changed) { stale.holds(path) }
-    }
-
-    an_update_catches_up(patched.tree, before, after, changed, stale, found)
-  }
-
+  proof listed_paths_are_stale(list.places, places, damaged, stale)
+  proof a_complete_list_misses_nothing(list.places, last, stale)
+  proof an_update_catches_up(patched.tree, list.places, stale, found)
   Refreshed { patched, read_count: found.size, damaged_blocks: last.damaged_blocks }
 }
 
@@ -362,7 +298,11 @@ fn folders_above(places: [List<u8>]) -> Set<List<u8>> {
 
 // Each place that the disk spells otherwise moves up to a folder that it spells the same. Those
 // that the index spells otherwise are joined by its spelling.
-fn exactly_spelled(top: io.Folder, last: Index, places: [List<u8>]) -> List<List<u8>> {
+fn in_folder_and_index_spellings(
+  top: io.Folder,
+  last: Index,
+  places: [List<u8>],
+) -> List<List<u8>> {
   claim if succeeds { are_covered(places, result) }
 
   var spellings = Spellings.new(), exact = Set<List<u8>>()
