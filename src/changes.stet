@@ -18,12 +18,13 @@ pub type Report = compared(found: List<Difference>, damaged_blocks: Size) | no_u
 // Every line is a real difference. Every difference has a line, or is beneath a folder that has
 // one, or is at a damaged block's paths.
 spec fn is_right(found: [Difference], before: [Entry], after: [Entry], last: Index) -> Bool {
-  (every difference in found { is_real(difference, before, after) })
-    and are_accounted_for(before, after, found, last)
-    and are_accounted_for(after, before, found, last)
+  (every difference in found { has_happened(difference, before, after) })
+    and are_reported_or_damaged(before, after, found, last)
+    and are_reported_or_damaged(after, before, found, last)
 }
 
-spec fn is_real(difference: Difference, before: [Entry], after: [Entry]) -> Bool {
+// It asks less than `Difference.is_real`, which also has the numbers of an added or removed path.
+spec fn has_happened(difference: Difference, before: [Entry], after: [Entry]) -> Bool {
   match difference.kind {
     :added(_) => has_path(after, difference.path) and not has_path(before, difference.path)
     :removed(_) => has_path(before, difference.path) and not has_path(after, difference.path)
@@ -31,7 +32,12 @@ spec fn is_real(difference: Difference, before: [Entry], after: [Entry]) -> Bool
   }
 }
 
-spec fn are_accounted_for(side: [Entry], other: [Entry], found: [Difference], last: Index) -> Bool {
+spec fn are_reported_or_damaged(
+  side: [Entry],
+  other: [Entry],
+  found: [Difference],
+  last: Index,
+) -> Bool {
   every entry in side {
     tree.has_like(other, entry)
       or last.is_damaged_at(entry.path)

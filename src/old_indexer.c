@@ -1,4 +1,5 @@
-// The C side of old_indexer.stet. It only converts values: the indexer itself is in legacy/.
+// The C side of old_indexer.stet. The indexer itself is in legacy/. This converts values for it,
+// and opens a folder to find out whether the sandbox allows that.
 // files: legacy
 // cc: -Ilegacy legacy/common.c legacy/build.c legacy/walk.c legacy/lookup.c
 #include "stet.h"
