@@ -13,9 +13,36 @@ import ./entries { Details }
 import ./old_indexer { OldIndexer }
 import ./samples
 
+// Starts a machine that has the tool, and these files.
+fn with_files(files: [(Str, Str)], scene: fn()) {
+  scenarios.run(main, autostart: false, files: files.map(file => (file.0, file.1.bytes)), scene)
+}
+
 fn with_tool(scene: fn()) {
-  files = [("docs/a.txt", "one"), ("docs/b/c.txt", "three"), ("letter", "Dear Ann")]
-  scenarios.run(main, autostart: false, files: files.map(x => (x.0, x.1.bytes)), scene)
+  with_files([("docs/a.txt", "one"), ("docs/b/c.txt", "three"), ("letter", "Dear Ann")], scene)
+}
+
+// Runs a command once for each of its file operations, and calls `meanwhile` just before that one.
+// There have to be fewer than `limit`.
+fn at_each_file_operation(limit: Int, command: Str, input: Str = "", meanwhile: concurrent fn()) {
+  operation = each(1..=limit)
+  (_, paused) = sim.pause_at_file_operation(
+    operation,
+    1m,
+    () => run_command(command, input: input),
+    _ => {
+      meanwhile()
+      true
+    },
+  )
+
+  if operation == limit { expect paused is none }  // So no operation was left out.
+}
+
+fn make_link(target: Path, link: Path) {
+  main_host().edit_disk((edit disk) => {
+    with Fs, Disk, FileInfo, FileControl = edit disk { file_details.make_symlink(target, link) }
+  })
 }
 
 fn refusal(message: Str) -> CommandResult {
@@ -88,12 +115,7 @@ test "two refreshes at once keep each other's changes" with scenarios {
 test "they also take turns if one names the index by a link" with scenarios {
   with_tool(() => {
     index_and_edit()
-    main_host().edit_disk((edit disk) => {
-      with Fs, Disk, FileInfo, FileControl = edit disk {
-        file_details.make_symlink("index", "link")
-      }
-    })
-
+    make_link("index", "link")
     check_concurrent(refresh_command("first"), "refresh docs second -i link --no-check", reads: [
       "lookup . -i index",
     ])
@@ -111,24 +133,11 @@ test "a link that's turned to the folder during a refresh never costs a document
   with_tool(() => {
     command = "refresh docs - -i via/a.txt --no-check"
     write_file("out/other", "")
-    main_host().edit_disk((edit disk) => {
-      with Fs, Disk, FileInfo, FileControl = edit disk {
-        file_details.make_symlink("out", "via")
-        file_details.make_symlink("docs", "next")
-      }
-    })
-
+    make_link("out", "via")
+    make_link("docs", "next")
     if each(true, false) { expect run_command(command).exit_code == 0 }
     write_file("docs/new.txt", "seven")
-    operation = each(1..=50)
-    (_, swapped) = sim.pause_at_file_operation(
-      operation,
-      1m,
-      () => run_command(command, input: "new.txt"),
-      _ => swap_names("via", "next"),
-    )
-
-    if operation == 50 { expect swapped is none }  // So no operation was left out.
+    at_each_file_operation(50, command, "new.txt", () => swap_names("via", "next"))
     expect read_file("docs/a.txt") == "one"
   })
 }
@@ -145,7 +154,7 @@ fn swap_names(first: Str, second: Str) {
 test "damage is reported even if it was to the only block" with scenarios {
   with_tool(() => {
     index_and_edit()
-    var index = read_file_bytes("index") else panic("it was just made")
+    var index = saved_index()
     index[40] ^= 1
     write_file("index", index)
     expect run_command(refresh_command("-")).stdout.contains("1 written, 1 found damaged")
@@ -153,7 +162,7 @@ test "damage is reported even if it was to the only block" with scenarios {
 }
 
 test "a list may have Windows line ends" with scenarios {
-  scenarios.run(main, autostart: false, files: [("docs/letters/ann.txt", "Hello\n".bytes)], () => {
+  with_files([("docs/letters/ann.txt", "Hello\n")], () => {
     expect run_command(refresh_command("-")).stdout == """
       no usable index, so the whole folder was read
       blocks: 0 reused (0 moved), 1 written, 0 found damaged
@@ -184,6 +193,15 @@ fn modes_in(folder: Str) -> List<Int> {
   })
 }
 
+// Checks that `command` makes just one file in out/, and that all there is private at every step.
+fn check_private_save(limit: Int, command: Str) {
+  at_each_file_operation(limit, command, () => {
+    expect modes_in("out").all(mode => mode == 0o600)
+  })
+
+  expect modes_in("out") == [0o600]
+}
+
 test "no other user can read a new index, at any point while it's written" with scenarios {
   with_tool(() => {
     umask = each(0, 0o022)
@@ -192,27 +210,17 @@ test "no other user can read a new index, at any point while it's written" with 
       disk.folders["out"] = true
     })
 
-    operation = each(1..=50)
-    (_, meanwhile) = sim.pause_at_file_operation(
-      operation,
-      1m,
-      () => run_command("refresh docs - -i out/index --no-check"),
-      _ => modes_in("out"),
-    )
-
-    if operation == 50 { expect meanwhile is none }  // So no operation was left out.
-    if meanwhile is some(modes) { expect modes.all(mode => mode == 0o600) }
-    expect modes_in("out") == [0o600]
+    check_private_save(50, "refresh docs - -i out/index --no-check")
   })
 }
 
 test "a refresh says so if a damaged header cost the stride" with scenarios {
   files = [
-    ("docs/a.txt", "one".bytes),
-    ("index", "FOLDIDX1 and then some bytes that make no sense as a header".bytes),
+    ("docs/a.txt", "one"),
+    ("index", "FOLDIDX1 and then some bytes that make no sense as a header"),
   ]
 
-  scenarios.run(main, autostart: false, files: files, () => {
+  with_files(files, () => {
     expect run_command(refresh_command("-")).stdout == """
       no usable index, so the whole folder was read
       the header was damaged, so the stride is now 64
@@ -248,9 +256,8 @@ test "whatever the damage, a refresh keeps the stride or says that it couldn't" 
   with_tool(() => {
     write_file("index", last)
     refreshed = run_command(refresh_command("-"), input: ".")
-    saved = read_file_bytes("index") else panic("it was just written")
     expect refreshed.exit_code == 0
-    expect Int(saved.load_le32(8)) == if is_lost { 64 } else { stride }
+    expect Int(saved_index().load_le32(8)) == if is_lost { 64 } else { stride }
     expect refreshed.stdout.contains("the stride is now 64") == is_lost
   })
 }
@@ -283,7 +290,7 @@ fn with_two_folders(scene: fn()) {
     ("docs/plan/2027/q1", "four"),
   ]
 
-  scenarios.run(main, autostart: false, files: files.map(x => (x.0, x.1.bytes)), () => {
+  with_files(files, () => {
     expect run_command("refresh before - -i index --no-check").exit_code == 0
     scene()
   })
@@ -317,7 +324,7 @@ const damaged_index = "FOLDIDX1\x01\0\0\0\x04\0\0\0\0\0\0\0<\0\0\0\0\0\0\0EC\x19
 
 fn with_damaged_index(scene: fn()) {
   files = [("docs/c", "cc"), ("docs/m", "m"), ("docs/n", "nnn"), ("docs/u", "uuuu")]
-  scenarios.run(main, autostart: false, files: files.map(x => (x.0, x.1.bytes)), () => {
+  with_files(files, () => {
     write_file("index", damaged_index)
     scene()
   })
@@ -494,17 +501,7 @@ test "no other user can read a new copy, at any point while it's written" with s
   with_earlier_copy(() => {
     remove_file("out/copy")
     main_host().edit_disk((edit disk) => { disk.default_umask = 0 })
-    operation = each(1..=100)
-    (_, meanwhile) = sim.pause_at_file_operation(
-      operation,
-      1m,
-      () => run_command(keep_command("first")),
-      _ => modes_in("out"),
-    )
-
-    if operation == 100 { expect meanwhile is none }  // So no operation was left out.
-    if meanwhile is some(modes) { expect modes.all(mode => mode == 0o600) }
-    expect modes_in("out") == [0o600]
+    check_private_save(100, keep_command("first"))
   })
 }
 
