@@ -1,6 +1,9 @@
 import file_details
 import system { FakeDisk }
-import ./disks { Positions, Steps, all_entries, damage, rebuilt, take_steps }
+import ./disks {
+  Damaged, Flips, Picks, Steps, all_entries, damaged_index, path_at, picked_place, rebuilt,
+  take_steps,
+}
 import ./old_indexer { OldIndexer }
 import ./refresh
 import ./samples { Names, SmallStride }
@@ -12,58 +15,32 @@ fn compared(last: [u8], places: [Text] = [""]) -> Report {
 }
 
 // The old builder adds up the totals.
-fn tree_on_disk() -> List<Entry> {
-  file = rebuilt(65_535)
-  Index.read(file).slots.flat_map(slot => {
-    :intact(block) = slot else panic("a new index has no damage")
-    block.entries()
-  })
-}
-
-// The spans of the blocks whose bytes were changed.
-fn spoiled(sound: [u8], last: [u8]) -> List<paths.Span> {
-  var spans = List<paths.Span>()
-  for slot in Index.read(sound).slots {
-    if slot is :intact(block) and last[block.row.offset..][..block.row.size] != block.bytes {
-      spans.push(block.row.span)
-    }
-  }
-
-  spans
-}
+fn tree_on_disk() -> List<Entry> { samples.entries_of(rebuilt(65_535)) }
 
 test "the report has just the real differences, outside the damaged blocks" (
   first: Steps,
   then: Steps,
-  positions: Positions,
+  flips: Flips,
   stride: SmallStride,
 ) {
-  _ = take_steps(first)
-  (was, sound) = (tree_on_disk(), rebuilt(stride))
-  var last = copy sound
-  damage(edit last, positions)
+  Damaged { file: last, lost } = damaged_index(first, stride, flips)
+  was = tree_on_disk()
   _ = take_steps(then)
-  lost = spoiled(sound, last)
   expected =
     samples.slow_differences(was, tree_on_disk(), path => not lost.any(span => span.has(path)))
   expect compared(last) == :compared(expected, lost.size)
 }
 
 test "damage to the only block is counted, and the index isn't up to date" {
-  _ = take_steps([:write([:a], 1, 0)])
-  var last = rebuilt(64)
-  damage(edit last, [0])
+  last = damaged_index([:write([:a], 1, 0)], 64, [0]).file
   expect compared(last).shown() == "0 added, 0 changed, 0 removed, 1 blocks damaged\n"
   expect not compared(last).is_clean()
 }
 
-// The table has the wrong number of entries for the first block, which holds just the top.
 fn with_senseless_block() -> List<u8> {
   _ = take_steps([:write([:a, :a], 1, 0), :write([:b], 2, 0)])
   var last = rebuilt(1)
-  count_at = Int(last.load_le64(20)) + 2
-  last[count_at] = 2
-  samples.reseal(edit last)
+  samples.miscount_first_block(edit last)
   last
 }
 
@@ -86,15 +63,13 @@ test "places limit the report to what's at or beneath them" (
   first: Steps,
   then: Steps,
   choices: Choices,
-  positions: Positions,
+  flips: Flips,
   stride: SmallStride,
 ) {
-  _ = take_steps(first)
-  (was, sound) = (tree_on_disk(), rebuilt(stride))
-  var last = copy sound
-  damage(edit last, positions)
+  Damaged { file: last, lost } = damaged_index(first, stride, flips)
+  was = tree_on_disk()
   _ = take_steps(then)
-  (now, lost) = (tree_on_disk(), spoiled(sound, last))
+  now = tree_on_disk()
   known = (was + now).map(entry => "{entry.path.utf8_lossy().trim_suffix("/")}")
   places = choices.map(choice => match choice {
     :named(names) => "/{samples.joined(names)}"
@@ -158,31 +133,26 @@ fn refreshed_by_list(last: [u8], separator: u8) -> List<u8> {
 }
 
 // Gives some files and folders names that are hard to put on a line.
-fn rename_oddly(positions: [u16]) {
+fn rename_oddly(picks: [u16]) {
   names = ["new\nline", "..\r", ".\r", "\r", "a\r", "n".repeat(254) + "\r"]
-  for position in positions {
-    entries = all_entries()
-    path = entries[Int(position) % entries.size].path.utf8_lossy()
-    (folder, some(name)) = path.trim_suffix("/").cut_last('/') else continue
-    renamed = system.any_path("docs{folder}/{names[Int(position) % names.size]}")
-    if not io.exists(renamed) {
-      io.rename(system.any_path("docs{folder}/{name}"), renamed, durable: false)
-    }
+  for pick in picks {
+    place = picked_place(pick) else continue
+    renamed = path_at("{place.cut_last('/').0}/{names[Int(pick) % names.size]}")
+    if not io.exists(renamed) { io.rename(path_at(place), renamed, durable: false) }
   }
 }
 
 test "the list gives the old builder's bytes, whatever the names and the damage" (
   first: Steps,
-  renamed_first: Positions,
+  renamed_first: Picks,
   then: Steps,
-  renamed_then: Positions,
-  positions: Positions,
+  renamed_then: Picks,
+  flips: Flips,
   stride: SmallStride,
 ) {
   _ = take_steps(first)
   rename_oddly(renamed_first)
-  var last = rebuilt(stride)
-  damage(edit last, positions)
+  last = damaged_index([], stride, flips).file
   _ = take_steps(then)
   rename_oddly(renamed_then)
   expect refreshed_by_list(last, '\n') == rebuilt(stride)

@@ -3,8 +3,9 @@ import file_details
 import io
 import system { FileTime }
 import ./entries { Entry }
-import ./index
+import ./index { Index }
 import ./old_indexer { OldIndexer }
+import ./paths { Span }
 import ./samples { Names }
 
 pub type Step =
@@ -85,10 +86,37 @@ pub fn all_entries() -> List<Entry> {
 
 pub fn rebuilt(stride: Int) -> List<u8> { OldIndexer.build_from(all_entries(), stride) }
 
-// Flips a bit at each of these positions among the blocks.
-pub fn damage(edit file: List<u8>, positions: [u16]) {
+// Each flips a bit, at that position among an index's blocks.
+pub type Flips = List<u16> where it.size <= 3
+
+// `lost` has the span of each block whose bytes were changed.
+pub data Damaged { file: List<u8>, lost: List<Span> }
+
+// Takes these steps, has the old builder index the folder, and damages that index.
+pub fn damaged_index(steps: [Step], stride: Int, flips: [u16]) -> Damaged {
+  _ = take_steps(steps)
+  sound = rebuilt(stride)
+  var file = copy sound, lost = List<Span>()
   size = Int(file.load_le64(20)) - index.header_size
-  for position in positions { file[index.header_size + Int(position) % size] ^= 1 }
+  for flip in flips { file[index.header_size + Int(flip) % size] ^= 1 }
+
+  for slot in Index.read(sound).slots {
+    if slot is :intact(block) and file[block.row.offset..][..block.row.size] != block.bytes {
+      lost.push(block.row.span)
+    }
+  }
+
+  Damaged { file, lost }
 }
 
-pub type Positions = List<u16> where it.size <= 3
+// Each picks one of the folder's entries.
+pub type Picks = List<u16> where it.size <= 3
+
+// The place of the entry that's picked, unless that's the top.
+pub fn picked_place(pick: u16) -> Text? {
+  entries = all_entries()
+  place = paths.without_slash(entries[Int(pick) % entries.size].path)
+  if place.is_empty() { none } else { place.utf8_lossy() }
+}
+
+pub fn path_at(place: Str) -> Path { system.any_path("docs{place}") }

@@ -1,15 +1,5 @@
-import ./entries { Entry }
 import ./old_indexer { OldIndexer }
-import ./samples
-
-fn intact_entries(index: Index) -> List<Entry> {
-  var found = List<Entry>()
-  for slot in index.slots {
-    if slot is :intact(block) { found.append(block.entries()) }
-  }
-
-  found
-}
+import ./samples { intact_entries }
 
 test "it reads what the old builder wrote" {
   stride = each(1, 2, 3, 64)

@@ -1,5 +1,7 @@
 import system { FakeDisk }
-import ./disks { Positions, Step, Steps, all_entries, damage, rebuilt, take_steps }
+import ./disks {
+  Flips, Picks, Step, Steps, all_entries, damaged_index, path_at, picked_place, rebuilt, take_steps,
+}
 import ./old_indexer { OldIndexer }
 import ./samples { Leaf, Names, SmallStride }
 
@@ -13,12 +15,10 @@ fn refreshed(last: [u8], changed: [List<u8>]) -> Refreshed {
 test "a complete list gives the old builder's bytes, whichever blocks are damaged" (
   first: Steps,
   then: Steps,
-  positions: Positions,
+  flips: Flips,
   stride: SmallStride,
 ) {
-  _ = take_steps(first)
-  var last = rebuilt(stride)
-  damage(edit last, positions)
+  last = damaged_index(first, stride, flips).file
   changed = take_steps(then)
   result = refreshed(last, changed)
   expect result.patched.file == rebuilt(stride)
@@ -29,20 +29,14 @@ test "the totals add up even if the list leaves changes out" (
   first: Steps,
   unlisted: Steps,
   listed: Steps,
-  positions: Positions,
+  flips: Flips,
   stride: SmallStride,
 ) {
-  _ = take_steps(first)
-  var last = rebuilt(stride)
-  damage(edit last, positions)
+  last = damaged_index(first, stride, flips).file
   _ = take_steps(unlisted)
   file = refreshed(last, take_steps(listed)).patched.file
 
-  var held = List<Entry>()
-  for slot in Index.read(file).slots {
-    :intact(block) = slot else panic("a new index has no damage")
-    held.append(block.entries())
-  }
+  held = samples.entries_of(file)
 
   // The old builder adds up the totals afresh.
   expect file == OldIndexer.build_from(held, stride)
@@ -52,17 +46,12 @@ test "the totals add up even if the list leaves changes out" (
 test "each block that was changed is counted as damaged, however the refresh goes on" (
   first: Steps,
   unlisted: Steps,
-  positions: Positions,
+  flips: Flips,
   stride: SmallStride,
 ) {
-  _ = take_steps(first)
-  sound = rebuilt(stride)
-  var last = copy sound
-  damage(edit last, positions)
+  damaged = damaged_index(first, stride, flips)
   _ = take_steps(unlisted)
-  expect refreshed(last, []).damaged_blocks == Index.read(sound).slots.count(slot => {
-    slot is :intact(block) and last[block.row.offset..][..block.row.size] != block.bytes
-  })
+  expect refreshed(damaged.file, []).damaged_blocks == damaged.lost.size
 }
 
 // The proofs take it as a condition that each scan sees what's on the disk. This tries that.
@@ -75,12 +64,10 @@ fn refresh_of(disk: [Entry], last: [u8], changed: [List<u8>]) {
 test "each scan gives just what the disk has at the paths that are wanted" (
   first: Steps,
   then: Steps,
-  positions: Positions,
+  flips: Flips,
   stride: SmallStride,
 ) {
-  _ = take_steps(first)
-  var last = rebuilt(stride)
-  damage(edit last, positions)
+  last = damaged_index(first, stride, flips).file
   changed = take_steps(then)
   expect refresh_of(all_entries(), last, changed) succeeds
 }
@@ -125,9 +112,7 @@ test "it starts over if a damaged block's folder has gone and wasn't listed" {
 
 test "it starts over if the table says something untrue of a block" {
   var last = three_files()
-  count_at = Int(last.load_le64(20)) + 2
-  last[count_at] = 2
-  samples.reseal(edit last)
+  samples.miscount_first_block(edit last)
   result = refreshed(last, ["/b/a".bytes])
   expect result.started_over and result.patched.file == rebuilt(1)
 }
@@ -159,14 +144,13 @@ fn respelled(name: Str) -> Text {
 }
 
 // Gives some files and folders another spelling, and returns both paths of each.
-fn respell(positions: [u16]) -> List<List<u8>> {
+fn respell(picks: [u16]) -> List<List<u8>> {
   var changed = List<List<u8>>()
-  for position in positions {
-    entries = all_entries()
-    path = entries[Int(position) % entries.size].path.utf8_lossy()
-    (folder, some(name)) = path.trim_suffix("/").cut_last('/') else continue
-    (from, to) = ("{folder}/{name}", "{folder}/{respelled(name)}")
-    io.rename(system.any_path("docs{from}"), system.any_path("docs{to}"), durable: false)
+  for pick in picks {
+    from = picked_place(pick) else continue
+    folder = from.cut_last('/').0
+    to = folder + respelled(from[folder.size..])
+    io.rename(path_at(from), path_at(to), durable: false)
     changed += [from.into_bytes(), to.into_bytes()]
   }
 
@@ -175,15 +159,13 @@ fn respell(positions: [u16]) -> List<List<u8>> {
 
 test "where a name has several spellings, the index has just the one that its folder lists" (
   first: Steps,
-  renamed: Positions,
+  renamed: Picks,
   then: Steps,
-  positions: Positions,
+  flips: Flips,
   stride: SmallStride,
 ) {
   Fs.ignores_case = true
-  _ = take_steps(first)
-  var last = rebuilt(stride)
-  damage(edit last, positions)
+  last = damaged_index(first, stride, flips).file
   changed = respell(renamed) + take_steps(then)
   expect refresh_of(all_entries(), last, changed) succeeds
   expect refreshed(last, changed).patched.file == rebuilt(stride)
@@ -243,31 +225,27 @@ fn spelled_by(bits: u8, place: [u8]) -> List<u8> {
 
 test "any change is found, whichever of its path's spellings is listed" (
   first: Steps,
-  renamed: Positions,
-  removed: Positions,
+  renamed: Picks,
+  removed: Picks,
   then: Steps,
   bits: u8,
-  positions: Positions,
+  flips: Flips,
   stride: SmallStride,
 ) {
   Fs.ignores_case = true
-  _ = take_steps(first)
-  var last = rebuilt(stride)
-  damage(edit last, positions)
+  last = damaged_index(first, stride, flips).file
   changed = respell(renamed) + remove_some(removed) + take_steps(then)
   listed = changed.map(place => spelled_by(bits, place))
   expect refreshed(last, listed).patched.file == rebuilt(stride)
 }
 
 // Removes some files and folders, and returns their places.
-fn remove_some(positions: [u16]) -> List<List<u8>> {
+fn remove_some(picks: [u16]) -> List<List<u8>> {
   var changed = List<List<u8>>()
-  for position in positions {
-    entries = all_entries()
-    place = paths.without_slash(entries[Int(position) % entries.size].path)
-    if place.is_empty() { continue }
-    io.remove_tree(system.any_path("docs{place.utf8_lossy()}"), durable: false)
-    changed.push(place)
+  for pick in picks {
+    place = picked_place(pick) else continue
+    io.remove_tree(path_at(place), durable: false)
+    changed.push(place.into_bytes())
   }
 
   changed

@@ -2,6 +2,7 @@
 import crc
 import ./differences { Difference }
 import ./entries { Amount, Entry, Totals }
+import ./index { Index }
 import ./tree as trees
 
 pub fn file(path: Str, size: Amount, modified: Int = 0) -> Entry {
@@ -30,6 +31,29 @@ pub fn reseal(edit index: List<u8>) {
   table_offset = min(index.load_le64(20), u64(index.size))
   index.store_le32(28, crc.crc32(0, index[Int(table_offset)..]))
   index.store_le32(32, crc.crc32(0, index[..32]))
+}
+
+// Gives the table the wrong number of entries for the first block, which has just the top.
+pub fn miscount_first_block(edit index: List<u8>) {
+  count_at = Int(index.load_le64(20)) + 2
+  index[count_at] = 2
+  reseal(edit index)
+}
+
+pub fn intact_entries(index: Index) -> List<Entry> {
+  var found = List<Entry>()
+  for slot in index.slots {
+    if slot is :intact(block) { found.append(block.entries()) }
+  }
+
+  found
+}
+
+// All that a new index holds, which can have no damage.
+pub fn entries_of(file: [u8]) -> List<Entry> {
+  index = Index.read(file)
+  expect index.slots.all(slot => slot is :intact(_))
+  intact_entries(index)
 }
 
 // There are few names, so that generated paths often meet. Several sort just beside "a/".
