@@ -203,6 +203,14 @@ test "a name that's too long for the disk is a failure, unless a line end may ha
   expect refreshed(last, ["/a/{name}0".into_bytes()]) fails io.Error { reason: :invalid, .. }
 }
 
+test "a name that some list could excuse fails only when it's read, after any start over" {
+  var last = three_files()
+  listed = "/\u{feff}{"n".repeat(253)}".into_bytes()
+  expect refreshed(last, [copy listed]) fails io.Error { reason: :invalid, .. }
+  samples.miscount_first_block(edit last)
+  expect refreshed(last, [listed]).started_over
+}
+
 test "on a disk that ignores case, a removal may be listed in another spelling" {
   Fs.ignores_case = true
   _ = take_steps([:write([:accented], 4, 0)])
