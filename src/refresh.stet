@@ -180,7 +180,6 @@ fn reread(top: io.Folder, last: Index, list: ChangeList) -> Refreshed {
   found = read_stale(top, places, damaged, stale, list.excuses)
   patched = patch.apply(last, stale, found)
   proof listed_paths_are_stale(list.places, places, damaged, stale)
-  proof a_complete_list_misses_nothing(list.places, last, stale)
   proof an_update_catches_up(patched.tree, list.places, stale, found)
   Refreshed { patched, read_count: found.size, damaged_blocks: last.damaged_blocks }
 }

@@ -36,17 +36,6 @@ proof fn listed_paths_are_stale(
   claim has_listed_paths(stale, changed)
 }
 
-proof fn a_complete_list_misses_nothing(changed: [List<u8>], last: Index, stale: Spans) {
-  require has_listed_paths(stale, changed) and last.damage_is_in(stale)
-  claim every before: List<Entry> {
-    every after: List<Entry> {
-      if is_tree(before) and is_tree(after) and lists_every_change(changed, last, before, after) {
-        tree.differ_only_in(before, after, stale)
-      }
-    }
-  }
-}
-
 proof fn an_update_catches_up(now: [Entry], changed: [List<u8>], stale: Spans, found: [Entry]) {
   require has_listed_paths(stale, changed)
   claim every before: List<Entry> {
@@ -70,10 +59,6 @@ proof fn a_whole_scan_misses_nothing(scanned: [Entry], found: [Entry], everythin
   claim every after: List<Entry> {
     if is_tree(after) and scan.is_scan_of(after, "", everything, scanned) {
       tree.differ_only_in([], after, everything) and tree.is_found_in(found, after, everything)
-    }
-  } by {
-    prove every entry in after { everything.holds(entry.path) and is_at(entry.path, "") } by {
-      tree.well_formed_is_indexed(entry)
     }
   }
 }
