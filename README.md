@@ -206,10 +206,11 @@ A link above `--index` or `--keep` that's changed during a run may not be notice
 is only tested.
 
 ### The old builder's sandbox
-The old builder runs in a sandbox, which may not read your home folder as a whole, a folder above it,
-or some of the system's, such as those in /dev/shm. For such a FOLDER, `rebuild` and a checked
-`refresh` say so and exit 2, and only `refresh --no-check` can index it. A folder inside your home
-folder is fine. The sandbox also lacks root's right to read a folder whatever its permissions are.
+The old code runs in a sandbox, where it can only read. It may not read your home folder as a whole,
+a folder above it, or some of the system's, such as those in /dev/shm. For such a FOLDER, `rebuild`
+and a checked `refresh` say so and exit 2, and only `refresh --no-check` can index it. A folder inside
+your home folder is fine. The sandbox also lacks root's right to read a folder whatever its
+permissions are.
 
 ### When a run is cut short
 If the summary can't be printed, the exit code is 101, or 141 for a closed pipe, but the index has
@@ -234,8 +235,8 @@ list of removals that are spelled otherwise than in the index.
 ## Finding your way in the code
 The old C code is in legacy/, FORMAT.md describes an index, and NOTES.md has the remaining rules. In
 src/, `main` reads the command line, `next_index` makes and checks an index, and `index_file` saves
-it. The work is done by `refresh`, which opens with the main promises. Each file's first lines say
-what it's for.
+it. The work is led by `refresh`, which opens with the main promises. It has `scan` read the stale
+paths, and `patch` merge them into the blocks. Each file's first lines say what it's for.
 
 A module's tests are beside it, those in src/scenarios/ run commands on a simulated machine, and the
 scripts in test/ run the built program. `stet prove` and `stet test --scripts` check everything.
