@@ -44,6 +44,7 @@ pub fn replace<E>(
   make: readonly fn([u8]) -> (List<u8>, Text) fails E,
 ) -> Replaced {
   claim if to.keep is not none { replace_alone never called }
+  claim never uses files except [files.read, replace_alone, replace_and_keep]
 
   // A new file is private from the start. `io.update_private` would also undo the user's chmod.
   system.private_file_modes()
@@ -244,6 +245,8 @@ fn start_of(target: Path) -> List<u8> {
 
 // Removes any hidden files that a stopped `replace` left.
 pub fn remove_drafts(to: Destination) {
+  claim never uses files except [remove_draft]
+
   remove_draft(to.index, to.folder)
   if to.keep is some(keep) { remove_draft(keep, to.folder) }
 }
