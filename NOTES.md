@@ -63,6 +63,7 @@ These are the ones that neither SPEC.md nor README.md gives.
   then that the copy couldn't have been written.
 - The copy takes its name before the index does. So it stays if the run then fails, even after
   starting again because another program replaced the index.
+- A run that has waited 10 s for another says so on standard error, unless it has `--keep`.
 - A `chmod` that comes while a command is replacing the index is undone. On a disk that ignores modes,
   such as FAT, a new index has the mount's mode.
 - A changed stride is reported only in the summary, which is printed after the save. So a run that's

@@ -37,8 +37,8 @@ pub data Replaced { summary: Text, kept_copy: Bool }
 // summary. Other runs wait meanwhile, and a crash leaves one whole index or the other.
 //
 // There are two ways, which take the same turns. `io.update` can't save a second file during its
-// turn, so keeping a copy takes drafts. But those have to poll for a turn, say nothing about a long
-// wait, and read the whole index again to see if it has changed, so they aren't used without need.
+// turn, so keeping a copy needs drafts. But only `io.update` tells the user what it's waiting for
+// after 10 s, so a plain save would lose that message if it used drafts too.
 pub fn replace<E>(
   to: Destination,
   make: readonly fn([u8]) -> (List<u8>, Text) fails E,
